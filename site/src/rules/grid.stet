@@ -1,0 +1,18 @@
+// The valley is seen from the side, and cut into columns that are each a meter wide. Heights are
+// whole centimeters above the bottom of the picture, so that no rule depends on rounding.
+
+pub const columns = 240
+pub const meter = 100
+pub const sky_height = 135 * meter
+
+pub type Column = Int where 0 <= it < columns
+pub type Height = Int where 0 <= it <= sky_height
+
+// A boundary between columns. Post n is on the left of column n.
+pub type Post = Int where 0 <= it <= columns
+
+pub data Spot { column: Column, height: Height }
+
+pub fn nearest_column(column: Int) -> Column { column.clamp(0, columns - 1) }
+
+pub fn nearest_height(height: Int) -> Height { height.clamp(0, sky_height) }

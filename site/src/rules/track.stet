@@ -1,0 +1,21 @@
+// A line of rails, with one height for each column that it crosses.
+import ./grid { Column, Height, columns, meter }
+
+// The room that a tram needs above its rails, including the lining of a tunnel.
+pub const headroom = 6 * meter
+
+pub data Track { from: Column, rails: List<Height> } where 1 <= rails.size <= columns - from
+
+// The post at its right end.
+pub fn Track.to(self) -> Int { @from + @rails.size }
+
+pub fn Track.crosses(self, column: Int) -> Bool { @from <= column < @to() }
+
+// Past either end, this is the height of that end.
+pub fn Track.rail(self, column: Int) -> Height { @rails[column.clamp(@from, @to() - 1) - @from] }
+
+test "a track's heights are found by the valley's columns" {
+  track = Track { from: 5, rails: [100, 110, 120] }
+  expect [4, 5, 6, 7, 8].map(column => track.rail(column)) == [100, 100, 110, 120, 120]
+  expect [4, 5, 7, 8].map(column => track.crosses(column)) == [false, true, true, false]
+}
