@@ -1,0 +1,80 @@
+// What a surveyor finds along one track: the ground, the water and the other tracks.
+import ./grid { Column, Height, columns, meter }
+import ./runs { Run, runs }
+import ./track { Track, headroom }
+import ./valley { Valley }
+
+pub const highest_embankment = 4 * meter
+
+// A pier needs this many columns on each side of its post.
+pub const footing = 3
+
+pub type Kind = tunnel | embankment | span
+
+// `network` is every track in the valley. It may include `track`, which is never in its own way.
+pub data Site { valley: Valley, track: Track, network: List<Track> }
+
+pub fn Site.ground(self, column: Column) -> Height { @valley.ground[column] }
+
+// How far the rails are above the ground or the water.
+pub fn Site.drop(self, column: Column) -> Int { @track.rail(column) - @ground(column) }
+
+// The height that masonry has to stay above, to keep out of the water and off the lower tracks.
+// It's none where masonry can go right down to the ground.
+pub fn Site.obstacle(self, column: Column) -> Int? {
+  claim @is_harmless(column, result else -1)
+
+  var top: Int? = if @valley.wet[column] { @ground(column) } else { none }
+  for other in @network {
+    roof = other.rail(column) + headroom
+    is_below = other.crosses(column) and other.rail(column) < @track.rail(column)
+    if is_below and roof > @ground(column) { top = max(top else 0, roof) }
+  }
+
+  top
+}
+
+// Whether a wall in this column, from `bottom` up to the rails, would keep out of the water and out
+// of every tram's way. Only the part above the ground is built, so -1 means "from the ground".
+pub spec fn Site.is_harmless(self, column: Int, bottom: Int) -> Bool {
+  ground = @valley.ground[column]
+  (not @valley.wet[column] or bottom >= ground) and every other in @network {
+    not other.crosses(column)
+      or @track.rail(column) <= other.rail(column)
+      or other.rail(column) + 6 * meter <= max(bottom, ground)
+  }
+}
+
+pub fn Site.can_stand(self, post: Int) -> Bool {
+  require 0 <= post <= columns
+
+  for column in max(0, post - footing)..min(columns, post + footing) {
+    if @obstacle(column) is not none { return false }
+  }
+
+  true
+}
+
+pub fn Site.kind(self, column: Column) -> Kind {
+  claim (result == :tunnel) == (@track.rail(column) < @valley.ground[column])
+  claim if result == :embankment { @is_harmless(column, -1) and @drop(column) <= 4 * meter }
+
+  drop = @drop(column)
+  if drop < 0 { return :tunnel }
+  if drop <= highest_embankment and @obstacle(column) is none { :embankment } else { :span }
+}
+
+pub fn Site.stretches(self) -> List<Run<Kind>> {
+  // Every meter of the track is in exactly one stretch, and that stretch is of the right kind.
+  claim every column in @track.from..@track.to() {
+    result.count(run => run.from <= column < run.to) == 1
+  }
+
+  claim every run in result { @track.from <= run.from < run.to <= @track.to() }
+  claim every run in result {
+    every column in run.from..run.to { @kind(column) == run.kind }
+  }
+
+  kinds = List.filled_by(@track.rails.size, at => @kind(@track.from + at))
+  runs(kinds, start: @track.from)
+}
