@@ -1,5 +1,5 @@
 // What a surveyor finds along one track: the ground, the water and the other tracks.
-import ./grid { Column, Height, columns, meter }
+import ./grid { Column, Height, Post, columns, meter }
 import ./runs { Run, runs }
 import ./track { Track, headroom }
 import ./valley { Valley }
@@ -7,7 +7,7 @@ import ./valley { Valley }
 pub const highest_embankment = 4 * meter
 
 // A pier needs this many columns on each side of its post.
-pub const footing = 3
+const footing = 3
 
 pub type Kind = tunnel | embankment | span
 
@@ -23,6 +23,7 @@ pub fn Site.drop(self, column: Column) -> Int { @track.rail(column) - @ground(co
 // It's none where masonry can go right down to the ground.
 pub fn Site.obstacle(self, column: Column) -> Int? {
   claim @is_harmless(column, result else -1)
+  claim (result is none) == @is_harmless(column, -1)
 
   var top: Int? = if @valley.wet[column] { @ground(column) } else { none }
   for other in @network {
@@ -45,8 +46,13 @@ pub spec fn Site.is_harmless(self, column: Int, bottom: Int) -> Bool {
   }
 }
 
-pub fn Site.can_stand(self, post: Int) -> Bool {
-  require 0 <= post <= columns
+// Whether a pier could go from the rails to the ground, anywhere within three meters of this post.
+pub spec fn Site.is_safe_footing(self, post: Int) -> Bool {
+  every column in max(0, post - 3)..min(columns, post + 3) { @is_harmless(column, -1) }
+}
+
+pub fn Site.can_stand(self, post: Post) -> Bool {
+  claim result == @is_safe_footing(post)
 
   for column in max(0, post - footing)..min(columns, post + footing) {
     if @obstacle(column) is not none { return false }

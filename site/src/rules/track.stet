@@ -11,6 +11,11 @@ pub fn Track.to(self) -> Int { @from + @rails.size }
 
 pub fn Track.crosses(self, column: Int) -> Bool { @from <= column < @to() }
 
+// Whether the line ends at this post. One that reaches the edge of the picture runs on beyond it.
+pub fn Track.stops_at(self, post: Int) -> Bool {
+  (post == @from or post == @to()) and 0 < post < columns
+}
+
 // Past either end, this is the height of that end.
 pub fn Track.rail(self, column: Int) -> Height { @rails[column.clamp(@from, @to() - 1) - @from] }
 

@@ -1,0 +1,89 @@
+// The piers, arches and girders that carry one span.
+import ./arch { Arch, cover, lower_tiers, opening }
+import ./clearance { Clearance }
+import ./grid { Post }
+import ./site { Site }
+import ./spacing { choose_posts, support }
+
+pub type Form = stone(top: Arch, tiers: List<Arch>) | girder
+
+// The gap between two posts, and what crosses it.
+pub data Bay { from: Int, to: Int, form: Form }
+
+// Piers and balloons are given by their posts.
+pub data Bridge { bays: List<Bay>, piers: List<Int>, balloons: List<Int> }
+
+pub fn Bay.width(self) -> Int { @to - @from }
+
+// From the highest down.
+pub fn Bay.arches(self) -> List<Arch> {
+  match @form {
+    :stone(top, tiers) => [top] + tiers
+    :girder => []
+  }
+}
+
+// All that the brief asks of a bridge from one post to another.
+pub spec fn Bridge.is_sound(self, site: Site, from: Int, to: Int) -> Bool {
+  every column in from..to { @bays.count(bay => bay.from <= column < bay.to) == 1 }
+    and every bay in @bays { from <= bay.from < bay.to <= to }
+    and every post in @piers { site.is_safe_footing(post) }
+    and every bay in @bays { bay.is_sound(site) and (bay.to == to or @piers.has(bay.to)) }
+}
+
+// Stone crosses 25 m at most, and every tier of it stays out of the water and off other tracks.
+spec fn Bay.is_sound(self, site: Site) -> Bool {
+  :stone(top, tiers) = @form else return true
+  @to - @from <= 25 and every column in @from..@to {
+    site.is_harmless(column, top.crown - top.rise)
+      and every arch in tiers { site.is_harmless(column, arch.crown - arch.rise) }
+  }
+}
+
+pub fn Bridge.new(site: Site, from: Post, to: Post) -> Bridge {
+  require from < to
+  claim result.is_sound(site, from, to)
+
+  posts = choose_posts(site, from, to)
+  datum = tier_datum(site, from, to)
+  ends: List<Int> = [from, to]
+  var bays = List<Bay>(), piers = ends.filter(end => support(site, end) == :pier)
+  for i in 1..posts.size {
+    invariant every post in piers { site.is_safe_footing(post) }
+    invariant every bay in bays {
+      from <= bay.from < bay.to <= posts[i - 1] and bay.is_sound(site)
+    }
+
+    invariant every bay in bays { bay.to == to or piers.has(bay.to) }
+    invariant every column in from..posts[i - 1] {
+      bays.count(bay => bay.from <= column < bay.to) == 1
+    }
+
+    bays.push(Bay(site, posts[i - 1], posts[i], datum))
+    if i < posts.size - 1 { piers.push(posts[i]) }
+  }
+
+  Bridge { bays, piers, balloons: ends.filter(end => support(site, end) == :balloon) }
+}
+
+fn Bay.new(site: Site, from: Post, to: Post, datum: Int) -> Bay {
+  claim result.from == from and result.to == to and result.is_sound(site)
+
+  room = Clearance.between(site, from, to)
+  hangs = support(site, from) == :balloon or support(site, to) == :balloon
+  if hangs or not room.suits_stone(to - from) { return Bay { from, to, form: :girder } }
+
+  top = Arch(opening(to - from, cover), room.crown, room.floor)
+  floor = max(room.floor, site.valley.ground[from..to].max() else 0)
+  Bay { from, to, form: :stone(top, lower_tiers(to - from, room.crown, floor, datum)) }
+}
+
+// Tiers are measured down from the deepest part of the span, so its storeys are the even ones.
+fn tier_datum(site: Site, from: Post, to: Post) -> Int {
+  var deepest: Int = from
+  for column in from..to {
+    if site.drop(column) > site.drop(deepest) { deepest = column }
+  }
+
+  site.track.rail(deepest) - cover
+}
