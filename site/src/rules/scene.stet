@@ -1,0 +1,103 @@
+// Everything that someone has drawn, and what each brush does to it.
+import ./grading { lay_track }
+import ./grid { Spot, columns, meter, nearest_height }
+import ./line { Line }
+import ./site { Site }
+import ./stroke { Stroke, smoothed }
+import ./track { Track }
+import ./valley { Valley }
+
+pub const most_tracks = 6
+const shortest_track = 6
+const narrowest_river = 5
+const lowest_ground = 6 * meter
+
+// New ground blends into the old over this many columns on each side.
+const blend_columns = 14
+
+// The eraser's radius, in meters.
+pub const eraser_reach = 3
+
+pub type Brush = ground | track | river | eraser
+
+pub type Refusal = too_short | too_many_tracks | nothing_to_erase
+
+pub data Scene { valley: Valley, tracks: List<Track> = [] } where tracks.size <= most_tracks
+
+// What gets engraved: the valley as its rivers have left it, and the works for each track.
+pub data Plan { valley: Valley, lines: List<Line> }
+
+// The works are never stored. They're planned afresh from the whole scene, so a later stroke can't
+// leave an old pier in a new river, or across a new track.
+pub fn Scene.plan(self) -> Plan {
+  claim result.valley.wet == @valley.wet and result.lines.size == @tracks.size
+  claim every i in 0..@tracks.size {
+    result.lines[i].is_sound(Site { valley: result.valley, track: @tracks[i], network: @tracks })
+  }
+
+  valley = @valley.eroded()
+  lines = @tracks.map(track => Line(Site { valley: copy valley, track, network: copy @tracks }))
+  Plan { valley, lines }
+}
+
+pub fn Scene.paint(edit self, brush: Brush, stroke: Stroke) {
+  claim if fails { self == old self }
+
+  match brush {
+    :ground => @shape_ground(stroke)
+    :track => @add_track(stroke)
+    :river => @add_river(stroke)
+    :eraser => @erase(stroke)
+  }
+}
+
+fn Scene.shape_ground(edit self, stroke: Stroke) {
+  (first, last) = (stroke.leftmost(), stroke.rightmost())
+  drawn = smoothed(stroke.profile(), 1)
+  for column in max(0, first - blend_columns)..min(columns, last + blend_columns) {
+    nearest = column.clamp(first, last)
+    distance = (column - nearest).abs()
+    height = max(lowest_ground, drawn[nearest - first])
+    @valley.ground[column] = height + (@valley.ground[column] - height) * distance / blend_columns
+  }
+}
+
+fn Scene.add_track(edit self, stroke: Stroke) {
+  if @tracks.size >= most_tracks { fail Refusal.too_many_tracks }
+  if stroke.rightmost() - stroke.leftmost() + 1 < shortest_track { fail Refusal.too_short }
+  @tracks.push(lay_track(stroke, @valley.eroded()))
+}
+
+fn Scene.add_river(edit self, stroke: Stroke) {
+  middle = (stroke.leftmost() + stroke.rightmost()) / 2
+  first = min(stroke.leftmost(), max(0, middle - narrowest_river / 2))
+  last = max(stroke.rightmost(), min(columns - 1, middle + narrowest_river / 2))
+  @valley.flood(first, last)
+}
+
+// Takes away every track that the stroke touches, or if there are none, every river.
+fn Scene.erase(edit self, stroke: Stroke) {
+  kept = @tracks.filter(track => not stroke.spots.any(spot => touches(spot, track)))
+  if kept.size < @tracks.size {
+    @tracks = kept
+    return
+  }
+
+  surface = @valley.eroded().ground
+  touched = @valley.rivers().filter(river => stroke.spots.any(spot => {
+    // A river is drawn wider as it comes toward the bottom of the picture.
+    depth = (surface[river.from] - spot.height) / meter
+    reach = eraser_reach + depth / 2
+    depth >= -eraser_reach and river.from - reach <= spot.column < river.to + reach
+  }))
+
+  if touched.is_empty() { fail Refusal.nothing_to_erase }
+  for river in touched {
+    for column in river.from..river.to { @valley.wet[column] = false }
+  }
+}
+
+fn touches(spot: Spot, track: Track) -> Bool {
+  track.from - eraser_reach <= spot.column < track.to() + eraser_reach
+    and (spot.height - track.rail(spot.column)).abs() <= eraser_reach * meter
+}

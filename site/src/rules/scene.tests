@@ -1,0 +1,76 @@
+import ./track { headroom }
+
+fn plain() -> Scene { Scene { valley: Valley.flat(10 * meter) } }
+
+fn Scene.draw(edit self, brush: Brush, points: [(Int, Int)]) {
+  @paint(brush, Stroke.through(points))
+}
+
+test "new ground follows the stroke, and blends into the old" {
+  var scene = plain()
+  scene.draw(:ground, [(100, 38), (120, 38)])
+  heights = [86, 93, 100, 120, 127, 134].map(column => scene.valley.ground[column])
+  expect heights == [1000, 2400, 3800, 3800, 2400, 1000]
+}
+
+test "a straight stroke gives just that track, whichever way it's drawn" {
+  var scene = plain()
+  scene.draw(:track, each([(50, 40), (150, 50)], [(150, 50), (50, 40)]))
+  expect scene.tracks == [Track { from: 50, rails: List.filled_by(101, at => 4000 + 10 * at) }]
+}
+
+test "a track that stops just short reaches the edge or the hill" {
+  var scene = plain()
+  scene.draw(:ground, [(200, 80), (239, 80)])
+  scene.draw(:track, [(9, 40), (185, 40)])
+  expect (scene.tracks[0].from, scene.tracks[0].to()) == (0, 193)
+}
+
+test "a dab lays no track, and nor does a seventh stroke" {
+  var scene = plain()
+  expect scene.draw(:track, [(50, 40), (54, 90)]) fails Refusal.too_short
+  for n in 1..=6 { scene.draw(:track, [(50, 20 * n), (55, 20 * n)]) }
+  expect scene.draw(:track, [(50, 30), (90, 30)]) fails Refusal.too_many_tracks
+}
+
+test "a dab of river makes a stream, even at the edge" {
+  var scene = plain()
+  for column in [0, 100, 239] { scene.draw(:river, [(column, 10)]) }
+  expect scene.valley.rivers().map(river => (river.from, river.to))
+    == [(0, 3), (98, 103), (237, 240)]
+}
+
+test "the eraser takes a low bridge first, and its river the next time" {
+  var scene = plain()
+  scene.draw(:river, [(90, 10), (110, 10)])
+  scene.draw(:track, [(50, 12), (150, 12)])
+  scene.draw(:eraser, [(100, 11)])
+  expect scene.tracks.is_empty() and scene.valley.rivers().size == 1
+  scene.draw(:eraser, [(100, 11)])
+  expect scene == plain()
+  expect scene.draw(:eraser, [(100, 11)]) fails Refusal.nothing_to_erase
+}
+
+// The proofs cover the calls that return. This looks for panics too, and states the harm afresh.
+test "after any scribbles, no pier is wet or in a tram's way" (
+  strokes: List<(Brush, Spot, Spot, Spot)>,
+) {
+  var scene = plain()
+  for (brush, start, middle, end) in strokes {
+    var stroke = Stroke(start)
+    stroke.extend_to(middle)
+    stroke.extend_to(end)
+    scene.paint(brush, stroke) catch Refusal(_) { continue }
+  }
+
+  plan = scene.plan()
+  for line in plan.lines {
+    for post in line.bridges().flat_map(bridge => bridge.piers) {
+      expect not plan.valley.wet[post - 1] and not plan.valley.wet[post]
+      for other in scene.tracks.filter(track => track.crosses(post)) {
+        is_above = other.rail(post) >= line.track.rail(post)
+        expect is_above or other.rail(post) + headroom <= plan.valley.ground[post]
+      }
+    }
+  }
+}

@@ -1,0 +1,64 @@
+// The path of the brush, from when it touches the paper until it's lifted.
+import ./grid { Column, Height, Spot, meter, nearest_height }
+
+// It has no gaps, however fast the brush moved: each spot is within a meter of the one before.
+pub type Stroke { pub readonly spots: List<Spot> } where spots.size >= 1
+
+pub fn Stroke.new(start: Spot) -> Stroke { Stroke { spots: [start] } }
+
+// A stroke through some points, each given in meters along and up.
+pub fn Stroke.through(points: [(Int, Int)]) -> Stroke {
+  spots = points.map(((column, height)) => Spot { column, height: height * meter })
+  var stroke = Stroke(spots[0])
+  for spot in spots { stroke.extend_to(spot) }
+  stroke
+}
+
+pub fn Stroke.extend_to(edit self, end: Spot) {
+  start = @spots[@spots.size - 1]
+  (across, up) = (end.column - start.column, end.height - start.height)
+  steps = max(across.abs(), up.abs().ceil_div(meter))
+  for step in 1..=steps {
+    // Rounding the column forward leaves the last spot in each column on the true line.
+    @spots.push(Spot {
+      column: start.column + across.sign() * (across.abs() * step).ceil_div(steps),
+      height: start.height + up * step / steps,
+    })
+  }
+}
+
+pub fn Stroke.leftmost(self) -> Column {
+  @spots.map(spot => spot.column).min() else panic("a stroke has a spot")
+}
+
+pub fn Stroke.rightmost(self) -> Column {
+  @spots.map(spot => spot.column).max() else panic("a stroke has a spot")
+}
+
+// A height for each column, from the leftmost on. Where the brush doubled back, its last pass wins.
+pub fn Stroke.profile(self) -> List<Height> {
+  first = @leftmost()
+  var heights: List<Height> = List.filled(@rightmost() - first + 1, 0)
+  for spot in @spots { heights[spot.column - first] = spot.height }
+  heights
+}
+
+// Averages each height with its neighbors. The window narrows near the ends, so they stay put.
+pub fn smoothed(heights: [Height], radius: Size) -> List<Height> {
+  claim result.size == heights.size
+
+  List.filled_by(heights.size, at => {
+    reach = min(radius, min(at, heights.size - 1 - at))
+    nearest_height(heights[at - reach..at + reach + 1].sum(height => Int(height)) / (2 * reach + 1))
+  })
+}
+
+test "a fast stroke skips no column" {
+  expect Stroke.through([(14, 30), (10, 10)]).profile() == [1000, 1500, 2000, 2500, 3000]
+}
+
+test "the last pass over a column wins" {
+  expect Stroke.through([(10, 10), (13, 10), (12, 11)]).profile() == [1000, 1000, 1100, 1000]
+}
+
+expect smoothed([0, 0, 900, 0, 300], 1) == [0, 300, 300, 400, 300]
