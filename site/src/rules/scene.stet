@@ -1,6 +1,6 @@
 // Everything that someone has drawn, and what each brush does to it.
 import ./grading { lay_track }
-import ./grid { Spot, columns, meter, nearest_height }
+import ./grid { Column, Height, Spot, columns, meter, nearest_height }
 import ./line { Line }
 import ./site { Site }
 import ./stroke { Stroke, smoothed }
@@ -53,13 +53,21 @@ pub fn Scene.paint(edit self, brush: Brush, stroke: Stroke) {
 
 fn Scene.shape_ground(edit self, stroke: Stroke) {
   (first, last) = (stroke.leftmost(), stroke.rightmost())
-  drawn = smoothed(stroke.profile(), 1)
+  drawn = smoothed(craggy(stroke.profile(), first), 1)
   for column in max(0, first - blend_columns)..min(columns, last + blend_columns) {
     nearest = column.clamp(first, last)
     distance = (column - nearest).abs()
     height = max(lowest_ground, drawn[nearest - first])
     @valley.ground[column] = height + (@valley.ground[column] - height) * distance / blend_columns
   }
+}
+
+// Nudges each height sideways, which breaks a slope into ledges and leaves level ground level.
+fn craggy(heights: [Height], first: Column) -> List<Height> {
+  nudges = [0, 1, 1, 2, 1, 0, 0, -1, -1, 0, 0, 1, 0, -1, -2, -2, -1, -1, 0, 1, 1, 0, -1]
+  List.filled_by(heights.size, at => {
+    heights[(at + nudges[(first + at) % nudges.size]).clamp(0, heights.size - 1)]
+  })
 }
 
 fn Scene.add_track(edit self, stroke: Stroke) {

@@ -1,0 +1,20 @@
+// The plate is printed in one dark ink, and tinted by hand with a few washes.
+
+// A pen prints its inks in this order, so each covers the ones above it. Widths are in centimeters.
+pub table Ink | fill: Literal | stroke: Literal | width: Int {
+  paper       | "#f6eedb"     | "none"          | 0
+  sky         | "#7f9aa3"     | "none"          | 0
+  sun         | "#f8e2a8"     | "#b99b62"       | 9
+  ray         | "none"        | "#cfae6c"       | 7
+  far_wash    | "#ece8da"     | "#8b9596"       | 10
+  far_shade   | "#a2acab"     | "none"          | 0
+  earth       | "#cbc6a0"     | "#2e261e"       | 24
+  earth_shade | "#45432f"     | "none"          | 0
+  water       | "#c3d8d5"     | "#2e261e"       | 14
+  ripple      | "none"        | "#3f6672"       | 11
+  fir         | "#66744c"     | "#262a1c"       | 10
+  fir_shade   | "#2b3322"     | "none"          | 0
+  cloud       | "#fbf6e9"     | "none"          | 0
+  cloud_edge  | "none"        | "#746c60"       | 11
+  cloud_shade | "none"        | "#948f86"       | 7
+}

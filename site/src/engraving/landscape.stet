@@ -1,0 +1,89 @@
+// The ground that someone has drawn, with its woods and its rivers.
+import ../rules/grid { columns, nearest_column }
+import ../rules/runs { Run }
+import ../rules/valley { Valley }
+import ./noise { chance, swell, whole }
+import ./pen { Layer, Pen, Point, meters, mix, plate_height, plate_width }
+import ./relief { hills }
+
+const ripple_spacing = 0.55
+
+// A river's two banks, at one height on the plate.
+data Reach { y: F64, left: F64, right: F64 }
+
+pub fn landscape(valley: Valley) -> List<Layer> {
+  var land = Pen(), water = Pen()
+  skyline = List.filled_by(columns + 2, i => (F64(i) - 0.5, ground_at(valley, F64(i) - 0.5)))
+  hills(edit land, skyline, :earth, :earth_shade, 1.0)
+
+  courses = valley.rivers().map(river => course(valley, river))
+  for reaches in courses { river(edit water, reaches) }
+  woods(edit water, valley, courses.flat_map(reaches => reaches))
+  land.layers() + water.layers()
+}
+
+pub fn ground_at(valley: Valley, x: F64) -> F64 { meters(valley.ground[nearest_column(whole(x))]) }
+
+// A river winds toward the viewer, and widens as it comes. It spreads only well under the skyline,
+// so it never seems to reach the foot of a pier.
+fn course(valley: Valley, river: Run<Bool>) -> List<Reach> {
+  level = meters(valley.ground[river.from])
+  var reach = Reach { y: level, left: F64(river.from), right: F64(river.to) }
+  var reaches: List<Reach> = [reach]
+  while reach.y > 0.0 {
+    reach.y -= ripple_spacing
+    depth = level - reach.y
+    bend = 0.75 * (2.4 * depth.sqrt() + F64(river.from % 7)).sin()
+    spread = 0.5 / (1.0 + depth / 12.0)
+    (left, right) = (reach.left + bend - spread, reach.right + bend + spread)
+    if ground_at(valley, left) > reach.y + 1.0 { reach.left = left }
+    if ground_at(valley, right) > reach.y + 1.0 { reach.right = right }
+    reaches.push(reach)
+  }
+
+  reaches
+}
+
+fn river(edit pen: Pen, reaches: [Reach]) {
+  left_bank = reaches.map(reach => (reach.left, reach.y))
+  pen.shape(:water, left_bank + reaches.reversed().map(reach => (reach.right, reach.y)))
+  for row, reach in reaches {
+    var x = reach.left
+    while x < reach.right {
+      end = min(reach.right, x + mix(1.0, 6.0, chance(whole(x), row)))
+      pen.line(:ripple, [(x, reach.y), (end, reach.y)])
+
+      // The water is brightest in midstream.
+      x = end
+        + 0.3
+        + min(5.0, 0.7 * min(end - reach.left, reach.right - end)) * chance(row, whole(x))
+    }
+  }
+}
+
+fn woods(edit pen: Pen, valley: Valley, water: [Reach]) {
+  for seed in 0..1500 {
+    (x, y) = (plate_width * chance(seed, 1), plate_height * chance(seed, 2).pow(1.3) - 2.0)
+    depth = ground_at(valley, x) - y
+    height = 3.0 + 1.5 * chance(seed, 3) + depth / 22.0
+
+    // Trees stay under the skyline, where they hide none of the works.
+    if depth < 0.8 * height or swell(x / 17.0, y / 11.0 + 3.0) < 0.62 { continue }
+    if water.any(reach => -1.0 < reach.y - y < 2.0 and reach.left - 2.0 < x < reach.right + 2.0) {
+      continue
+    }
+
+    fir(edit pen, (x, y), height)
+  }
+}
+
+fn fir(edit pen: Pen, foot: Point, height: F64) {
+  boughs = [
+    (0.0, 1.0), (0.11, 0.7), (0.05, 0.72), (0.19, 0.42), (0.09, 0.45), (0.27, 0.12), (0.025, 0.17),
+    (0.025, 0.0),
+  ]
+  shaded = boughs.map(((out, up)) => (foot.0 + out * height, foot.1 + up * height))
+  lit = boughs.reversed().map(((out, up)) => (foot.0 - out * height, foot.1 + up * height))
+  pen.shape(:fir, shaded + lit)
+  pen.shape(:fir_shade, shaded)
+}
