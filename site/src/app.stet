@@ -1,6 +1,7 @@
 import ./engraving/landscape { landscape }
 import ./engraving/pen { Layer, view_box }
 import ./engraving/sky { backdrop }
+import ./engraving/works { works }
 import ./rules/presets { Preset }
 
 live plan = Preset.gorge.scene().plan()
@@ -9,6 +10,7 @@ view Page() {
   <main>
     <svg viewBox={view_box} role="img" aria-label="A valley">
       <Layers layers={backdrop()}/>
+      <Layers layers={works(@plan)}/>
       <Layers layers={landscape(@plan.valley)}/>
     </svg>
   </main>

@@ -14,6 +14,17 @@ pub table Ink | fill: Literal | stroke: Literal | width: Int {
   ripple      | "none"        | "#3f6672"       | 11
   fir         | "#66744c"     | "#262a1c"       | 10
   fir_shade   | "#2b3322"     | "none"          | 0
+  flank       | "#7d6c55"     | "#2e261e"       | 12
+  flank_joint | "none"        | "#2e261e"       | 15
+  pale_stone  | "#f0e0be"     | "#54442f"       | 7
+  stone       | "#e4cda4"     | "#54442f"       | 7
+  dark_stone  | "#d2b488"     | "#54442f"       | 7
+  shadow      | "#2e261e80"   | "none"          | 0
+  ring_stone  | "#f8efd9"     | "#2e261e"       | 10
+  keystone    | "#d9a679"     | "#2e261e"       | 13
+  dressed     | "#f5e9cd"     | "#2e261e"       | 10
+  hatch       | "none"        | "#3d3226"       | 6
+  outline     | "none"        | "#2e261e"       | 17
   cloud       | "#fbf6e9"     | "none"          | 0
   cloud_edge  | "none"        | "#746c60"       | 11
   cloud_shade | "none"        | "#948f86"       | 7

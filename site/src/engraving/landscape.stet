@@ -24,6 +24,12 @@ pub fn landscape(valley: Valley) -> List<Layer> {
 
 pub fn ground_at(valley: Valley, x: F64) -> F64 { meters(valley.ground[nearest_column(whole(x))]) }
 
+// Walls are built down to this, and then the ground is printed over their feet.
+pub fn lowest_ground(valley: Valley, from: Int, to: Int) -> F64 {
+  heights = valley.ground[nearest_column(from)..nearest_column(to) + 1]
+  meters(heights.min() else panic("the range has a column"))
+}
+
 // A river winds toward the viewer, and widens as it comes. It spreads only well under the skyline,
 // so it never seems to reach the foot of a pier.
 fn course(valley: Valley, river: Run<Bool>) -> List<Reach> {

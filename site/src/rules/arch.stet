@@ -26,7 +26,7 @@ pub type Arch {
 pub fn pier_reach(depth: Int) -> Int { 130 + max(0, depth) / 200 }
 
 // The clear width under an arch that's `depth` below the rails.
-pub fn opening(width: Width, depth: Int) -> Int {
+pub fn clear_width(width: Width, depth: Int) -> Int {
   max(width * meter - 2 * pier_reach(depth), width * meter / 2)
 }
 
@@ -51,7 +51,7 @@ pub fn lower_tiers(width: Width, top: Int, floor: Int, datum: Int) -> List<Arch>
   highest = top - lowest_storey
   var tiers = List<Arch>(), crown = highest - (highest - datum).floor_mod(storey)
   loop {
-    clear = opening(width, top + cover - crown)
+    clear = clear_width(width, top + cover - crown)
     if crown - clear / 2 < floor { return tiers }
     tiers.push(Arch(clear, crown, floor))
     crown -= storey

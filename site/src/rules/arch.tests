@@ -4,7 +4,7 @@ test "an arch is a semicircle where there's room, and flatter where there isn't"
 }
 
 test "the smallest arch has a keystone and a stone on each side" {
-  expect Arch(opening(1, cover), 3000, 0).stones == 3
+  expect Arch(clear_width(1, cover), 3000, 0).stones == 3
 }
 
 test "taller bays gain more tiers" {

@@ -1,5 +1,5 @@
 // The piers, arches and girders that carry one span.
-import ./arch { Arch, cover, lower_tiers, opening }
+import ./arch { Arch, clear_width, cover, lower_tiers }
 import ./clearance { Clearance }
 import ./grid { Post }
 import ./site { Site }
@@ -73,7 +73,7 @@ fn Bay.new(site: Site, from: Post, to: Post, datum: Int) -> Bay {
   hangs = support(site, from) == :balloon or support(site, to) == :balloon
   if hangs or not room.suits_stone(to - from) { return Bay { from, to, form: :girder } }
 
-  top = Arch(opening(to - from, cover), room.crown, room.floor)
+  top = Arch(clear_width(to - from, cover), room.crown, room.floor)
   floor = max(room.floor, site.valley.ground[from..to].max() else 0)
   Bay { from, to, form: :stone(top, lower_tiers(to - from, room.crown, floor, datum)) }
 }

@@ -1,5 +1,5 @@
 // The room for an arch in a bay: how high its crown may be, and what it has to stay above.
-import ./arch { cover, opening, widest_arch }
+import ./arch { clear_width, cover, widest_arch }
 import ./grid { Column, Post, sky_height }
 import ./site { Site }
 
@@ -20,5 +20,5 @@ pub fn Clearance.include(edit self, site: Site, column: Column) {
 
 // An arch that rose less than a quarter of its width would be too flat to stand.
 pub fn Clearance.suits_stone(self, width: Int) -> Bool {
-  1 <= width <= widest_arch and 4 * (@crown - @floor) >= opening(width, cover)
+  1 <= width <= widest_arch and 4 * (@crown - @floor) >= clear_width(width, cover)
 }
