@@ -40,5 +40,7 @@ pub fn coping(edit pen: Pen, track: Track, from: F64, to: F64, lift: F64 = 0.0) 
 
 pub fn railing(edit pen: Pen, track: Track, from: F64, to: F64) {
   pen.line(:outline, along(track, from, to, 0.9))
-  for (x, y) in along(track, from, to, 0.0, step: 0.7) { pen.line(:hatch, [(x, y), (x, y + 0.9)]) }
+  for (x, y) in along(track, from, to, 0.0, step: 0.7) {
+    pen.line(:fine_line, [(x, y), (x, y + 0.9)])
+  }
 }

@@ -14,6 +14,8 @@ pub table Ink | fill: Literal | stroke: Literal | width: Int {
   ripple      | "none"        | "#3f6672"       | 11
   fir         | "#66744c"     | "#262a1c"       | 10
   fir_shade   | "#2b3322"     | "none"          | 0
+  bank        | "#d8bf93"     | "#2e261e"       | 14
+  bore        | "#3a3128a6"   | "#2e261e"       | 14
   flank       | "#7d6c55"     | "#2e261e"       | 12
   flank_joint | "none"        | "#2e261e"       | 15
   pale_stone  | "#f0e0be"     | "#54442f"       | 7
@@ -23,6 +25,15 @@ pub table Ink | fill: Literal | stroke: Literal | width: Int {
   ring_stone  | "#f8efd9"     | "#2e261e"       | 10
   keystone    | "#d9a679"     | "#2e261e"       | 13
   dressed     | "#f5e9cd"     | "#2e261e"       | 10
+  crimson     | "#a8382c"     | "#2e261e"       | 10
+  cream       | "#f8efd9"     | "#2e261e"       | 10
+  lamp        | "#ffd877"     | "#2e261e"       | 8
+  strut       | "none"        | "#3a2b27"       | 20
+  chord       | "none"        | "#5a2f27"       | 60
+  girder      | "#743a2e"     | "#2e261e"       | 12
+  rivet       | "#e0bb97"     | "none"          | 0
+  tether      | "none"        | "#2e261e"       | 24
+  fine_line   | "none"        | "#2e261e"       | 9
   hatch       | "none"        | "#3d3226"       | 6
   outline     | "none"        | "#2e261e"       | 17
   cloud       | "#fbf6e9"     | "none"          | 0

@@ -1,32 +1,69 @@
 // Engraves the works of every line.
 import ../rules/bridge { Bridge }
+import ../rules/line { Stretch }
 import ../rules/scene { Plan }
 import ../rules/track { Track }
-import ../rules/valley { Valley }
+import ./earthworks
+import ./ironwork
 import ./masonry
 import ./pen { Layer, Pen }
 
+// The ground is printed over `standing`, and the trams run between `buried` and `foreground`.
+pub data Works { standing: List<Layer>, buried: List<Layer>, foreground: List<Layer> }
+
 // One pen for each pass, from the back to the front.
-data Pens { piers: Pen = Pen(), walls: Pen = Pen(), trim: Pen = Pen() }
-
-pub fn works(plan: Plan) -> List<Layer> {
-  var pens = Pens {}
-  for line in plan.lines {
-    for bridge in line.bridges() { pens.bridge(plan.valley, line.track, bridge) }
-  }
-
-  pens.piers.layers() + pens.walls.layers() + pens.trim.layers()
+data Pens {
+  piers: Pen = Pen(),
+  walls: Pen = Pen(),
+  trim: Pen = Pen(),
+  buried: Pen = Pen(),
+  foreground: Pen = Pen(),
 }
 
-fn Pens.bridge(edit self, valley: Valley, track: Track, bridge: Bridge) {
-  for post in bridge.piers {
-    masonry.pier(edit @piers, valley, track, post)
-    masonry.pilaster(edit @trim, valley, track, post)
+pub fn Works.new(plan: Plan) -> Works {
+  var pens = Pens {}
+  for line in plan.lines {
+    for stretch in line.stretches {
+      match stretch.work {
+        :tunnel => pens.tunnel(line.track, stretch)
+        :embankment => earthworks.embankment(edit pens.piers, plan.valley, line.track, stretch)
+        :span(bridge) => pens.bridge(plan, line.track, bridge)
+      }
+    }
   }
 
+  Works {
+    standing: pens.piers.layers() + pens.walls.layers() + pens.trim.layers(),
+    buried: pens.buried.layers(),
+    foreground: pens.foreground.layers(),
+  }
+}
+
+fn Pens.tunnel(edit self, track: Track, stretch: Stretch) {
+  earthworks.tunnel(edit @buried, track, stretch)
+  if stretch.from > track.from {
+    earthworks.portal(edit @foreground, track, F64(stretch.from) + 0.5)
+  }
+
+  if stretch.to < track.to() {
+    earthworks.portal(edit @foreground, track, F64(stretch.to) - 0.5)
+  }
+}
+
+fn Pens.bridge(edit self, plan: Plan, track: Track, bridge: Bridge) {
+  for post in bridge.piers {
+    masonry.pier(edit @piers, plan.valley, track, post)
+    masonry.pilaster(edit @trim, plan.valley, track, post)
+  }
+
+  for post in bridge.balloons { ironwork.balloon(edit @foreground, track, post) }
   for bay in bridge.bays {
-    :stone(top, tiers) = bay.form else continue
-    masonry.top_arch(edit @walls, track, bay, top)
-    for arch in tiers { masonry.lower_arch(edit @walls, track, bay, arch) }
+    match bay.form {
+      :girder => ironwork.girder(edit @foreground, track, bay, plan.lines.map(line => line.track))
+      :stone(top, tiers) => {
+        masonry.top_arch(edit @walls, track, bay, top)
+        for arch in tiers { masonry.lower_arch(edit @walls, track, bay, arch) }
+      }
+    }
   }
 }
