@@ -1,32 +1,17 @@
-import ./engraving/landscape { landscape }
-import ./engraving/pen { Layer, view_box }
-import ./engraving/sky { backdrop }
-import ./engraving/works { Works }
-import ./rules/presets { Preset }
-
-live plan = Preset.gorge.scene().plan()
-live engraved = Works(@plan)
+import widgets/toasts
+import ./plate { Plate }
+import ./toolbar { Actions, Tools }
 
 view Page() {
-  <main>
-    <svg viewBox={view_box} role="img" aria-label="A valley">
-      <Layers layers={backdrop()}/>
-      <Layers layers={@engraved.standing}/>
-      <Layers layers={landscape(@plan.valley)}/>
-      <Layers layers={@engraved.buried}/>
-      <Layers layers={@engraved.foreground}/>
-    </svg>
+  <main class="studio light">
+    <header>
+      <h1>"Viaducts " <small>"above the"</small> " Clouds"</h1>
+      <Tools/>
+    </header>
+    <figure>
+      <div class="frame"><Plate/></div>
+    </figure>
+    <Actions/>
+    <toasts.ToastList/>
   </main>
-}
-
-view Layers(layers: [Layer]) {
-  for i, layer in layers key i {
-    <path
-      class="ink-{layer.ink.name}"
-      d={layer.path}
-      fill={layer.ink.fill}
-      stroke={layer.ink.stroke}
-      stroke-width={layer.ink.width}
-    />
-  }
 }

@@ -1,4 +1,5 @@
-import test_tabs { css, open_tab }
+import test_tabs { BrowserTab, css, open_blank_tab, open_tab }
+import ./hand { draw, move_to, open_blank_plate, start_drawing, surface }
 import ./readback { marks }
 
 with test_tabs
@@ -25,4 +26,85 @@ test "each arch that's drawn has one keystone, with as many stones on its left a
   }
 
   expect next == stones.size
+}
+
+fn extents(tab: BrowserTab, ink: Str) -> List<(F64, F64)> {
+  marks(tab, ink).map(mark => (mark.left, mark.right))
+}
+
+fn piers(tab: BrowserTab) -> List<F64> { marks(tab, "pilaster").map(mark => mark.middle().round()) }
+
+test "arches grow behind the brush, and stay when it's lifted" {
+  tab = open_blank_plate()
+  start_drawing(tab, "Track", [(40, 30), (80, 30)])
+  expect (piers(tab).min(), piers(tab).max()) == (40.0, 81.0)
+  move_to(tab, (160, 30))
+  tab.pointer_up()
+  move_to(tab, (200, 30))
+  expect (piers(tab).min(), piers(tab).max()) == (40.0, 161.0)
+}
+
+test "a new river moves the piers out of its way, and rubbing it out brings them back" {
+  tab = open_blank_plate()
+  draw(tab, "Track", [(2, 60), (237, 60)])
+  before = piers(tab)
+  expect before.any(x => 97.0 < x < 143.0)
+  draw(tab, "River", [(100, 14), (139, 14)])
+  expect extents(tab, "girder") == [(97.0, 143.0)]
+  expect not piers(tab).any(x => 97.0 < x < 143.0)
+  draw(tab, "Rub out", [(120, 10)])
+  expect piers(tab) == before and marks(tab, "water").is_empty()
+}
+
+test "a hill that's drawn over a track makes a tunnel" {
+  tab = open_blank_plate()
+  draw(tab, "Track", [(2, 17), (237, 17)])
+  expect extents(tab, "bank") == [(0.0, 240.0)]
+  draw(tab, "Ground", [(100, 70), (139, 70)])
+  expect extents(tab, "bore") == [(87.0, 153.0)]
+  expect extents(tab, "bank") == [(0.0, 87.0), (153.0, 240.0)]
+}
+
+test "a higher line steps over a lower one, whichever is drawn first" {
+  tab = open_blank_plate()
+  (low, high) = ([(100, 30), (139, 30)], [(2, 80), (237, 80)])
+  for points in each([low, high], [high, low]) { draw(tab, "Track", points) }
+  expect extents(tab, "girder") == [(97.0, 143.0)]
+}
+
+test "Undo and Redo step through strokes and new plates" {
+  tab = open_blank_plate()
+  draw(tab, "Track", [(40, 30), (80, 30)])
+  drawn = piers(tab)
+  tab.click("Undo")
+  expect piers(tab).is_empty()
+  tab.click("Undo")
+  expect marks(tab, "water").size == 1 and tab.is_disabled("Undo")
+  tab.click("Redo")
+  tab.click("Redo")
+  expect piers(tab) == drawn and tab.is_disabled("Redo")
+}
+
+test "a stroke that does nothing is explained, and isn't a step to undo" {
+  tab = open_tab("/")
+  draw(tab, "Track", [(40, 120)])
+  expect tab.has_text(css(".toasts"), "too short for a tram")
+  draw(tab, "Rub out", [(40, 120)])
+  expect tab.has_text(css(".toasts"), "no track or river there")
+  expect tab.is_disabled("Undo")
+}
+
+test "a second finger doesn't disturb a stroke, and a canceled touch leaves nothing" {
+  tab = open_blank_tab()
+  tab.add_touch_screen()
+  tab.visit("/")
+  tab.finger_down(surface(), 4050.0, 2000.0)
+  tab.finger_move(surface(), 8050.0, 2000.0)
+  tab.finger_down(surface(), 15000.0, 2000.0, finger: 2)
+  tab.finger_move(surface(), 17000.0, 2000.0, finger: 2)
+  tab.finger_up(finger: 2)
+  expect extents(tab, "girder") == [(40.0, 81.0)]
+  expect extents(tab, "tether") == [(40.0, 40.0), (81.0, 81.0)]
+  tab.cancel_touch()
+  expect marks(tab, "girder").is_empty() and tab.is_disabled("Undo")
 }

@@ -24,6 +24,7 @@ pub table Ink | fill: Literal | stroke: Literal | width: Int {
   shadow      | "#2e261e80"   | "none"          | 0
   ring_stone  | "#f8efd9"     | "#2e261e"       | 10
   keystone    | "#d9a679"     | "#2e261e"       | 13
+  pilaster    | "#eedcb8"     | "#2e261e"       | 10
   dressed     | "#f5e9cd"     | "#2e261e"       | 10
   crimson     | "#a8382c"     | "#2e261e"       | 10
   cream       | "#f8efd9"     | "#2e261e"       | 10
@@ -39,4 +40,5 @@ pub table Ink | fill: Literal | stroke: Literal | width: Int {
   cloud       | "#fbf6e9"     | "none"          | 0
   cloud_edge  | "none"        | "#746c60"       | 11
   cloud_shade | "none"        | "#948f86"       | 7
+  pencil      | "none"        | "#a8382cb0"     | 30
 }

@@ -67,7 +67,7 @@ pub fn pilaster(edit pen: Pen, valley: Valley, track: Track, post: Int) {
   pen.box(:shadow, x, foot, x + 0.8, rail - deck_depth)
   for course in 0..whole((rail - foot) / 1.8) + 2 {
     top = rail + 1.1 - 1.8 * F64(course)
-    pen.box(:dressed, x - 0.42, top - 1.8, x + 0.42, top)
+    pen.box(:pilaster, x - 0.42, top - 1.8, x + 0.42, top)
   }
 
   pen.box(:dressed, x - 0.62, rail + 1.1, x + 0.62, rail + 1.4)

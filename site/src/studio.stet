@@ -1,0 +1,91 @@
+// The page's state: the scene, the tool in hand and the stroke that's under way.
+import extra/undo { History }
+import widgets/toasts
+import ./rules/grid { Spot }
+import ./rules/presets { Preset }
+import ./rules/scene { Brush, Refusal, Scene }
+import ./rules/stroke { Stroke }
+
+// `pointer` says whose stroke it is, so that a second finger can't bend it or end it.
+pub data Gesture { pointer: Int, brush: Brush, stroke: Stroke }
+
+// With no brush, dragging moves the view.
+pub var brush: Brush? = Brush.track
+pub var gesture: Gesture? = none
+
+var finished = Preset.gorge.scene()
+var history = History<Scene>.new(max_steps: 200)
+
+pub live can_undo = @history.can_undo()
+pub live can_redo = @history.can_redo()
+
+// This includes the stroke that's under way, so the arches grow behind the brush.
+pub live plan = previewed(@finished, @gesture).plan()
+
+fn previewed(take draft: Scene, under_way: Gesture?) -> Scene {
+  if under_way is some(held) {
+    // A refusal leaves the scene as it was, and is explained when the brush is lifted.
+    draft.paint(held.brush, held.stroke) catch Refusal(_) {}
+  }
+
+  draft
+}
+
+pub fn pick_up(chosen: Brush?) {
+  abandon_stroke()
+  @brush = chosen
+}
+
+pub fn begin_stroke(pointer: Int, spot: Spot) {
+  if @gesture is some(held) and held.pointer != pointer { return }
+  @gesture = @brush.map(chosen => Gesture { pointer, brush: chosen, stroke: Stroke(spot) })
+}
+
+pub fn extend_stroke(pointer: Int, spot: Spot) {
+  if @gesture?.pointer != pointer { return }
+  if edit @gesture is some(held) { held.stroke.extend_to(spot) }
+}
+
+pub fn finish_stroke(pointer: Int) {
+  held = @gesture else return
+  if held.pointer != pointer { return }
+  abandon_stroke()
+
+  var painted = copy @finished
+  painted.paint(held.brush, held.stroke) catch refusal {
+    toasts.show(explanation(refusal))
+    return
+  }
+
+  change_to(painted)
+}
+
+pub fn abandon_stroke() { @gesture = none }
+
+pub fn open(preset: Preset) {
+  pick_up(if preset == :blank { :ground } else { :track })
+  change_to(preset.scene())
+}
+
+// In the middle of a stroke, this takes back only that stroke.
+pub fn go_back() {
+  if @gesture is none { @history.undo(edit @finished) }
+  abandon_stroke()
+}
+
+pub fn go_forward() {
+  abandon_stroke()
+  @history.redo(edit @finished)
+}
+
+fn change_to(next: Scene) {
+  if next == @finished { return }
+  @history.record(@finished)
+  @finished = next
+}
+
+table explanation(refusal: Refusal) -> Str {
+  :too_short        => "That's too short for a tram. Drag sideways to lay a track."
+  :too_many_tracks  => "The valley has room for six lines. Rub one out first."
+  :nothing_to_erase => "There's no track or river there. To change the ground, draw over it."
+}

@@ -1,0 +1,47 @@
+// The tools, and the buttons that act on the whole plate.
+import icons { Icon }
+import widgets/menus
+import ./rules/presets { Preset }
+import ./rules/scene { Brush }
+import ./studio
+
+pub view Tools() {
+  <div class="tools" role="group" aria-label="Tools">
+    <Tool brush={Brush.ground}><Icon name={icons.mountain}/>"Ground"</Tool>
+    <Tool brush={Brush.river}><Icon name={icons.waves}/>"River"</Tool>
+    <Tool brush={Brush.track}><Icon name={icons.train_track}/>"Track"</Tool>
+    <Tool brush={Brush.eraser}><Icon name={icons.eraser}/>"Rub out"</Tool>
+  </div>
+  <p class="hint" aria-live="polite">{hint(studio.brush)}</p>
+}
+
+view Tool(brush: Brush?, children: view()) {
+  <button aria-pressed={studio.brush == brush} on.click={studio.pick_up(brush)}>children()</button>
+}
+
+fn hint(brush: Brush?) -> Str {
+  chosen = brush else return ""
+  match chosen {
+    :ground => "Drag a skyline across the plate. Make the valley deep."
+    :river => "Drag from bank to bank. A wide river will need iron."
+    :track => "Drag a line across the sky, and the arches will follow."
+    :eraser => "Touch a track or a river to take it away."
+  }
+}
+
+pub view Actions() {
+  <div class="actions">
+    <button class="ghost" disabled={not studio.can_undo} on.click={studio.go_back()}>
+      <Icon name={icons.undo_2}/>"Undo"
+    </button>
+    <button class="ghost" disabled={not studio.can_redo} on.click={studio.go_forward()}>
+      <Icon name={icons.redo_2}/>"Redo"
+    </button>
+    <menus.Menu class="ghost">
+      view label() { <Icon name={icons.images}/>"New plate" }
+      for preset in Preset.all {
+        <menus.MenuItem on.click={studio.open(preset)}>{preset.title}</menus.MenuItem>
+      }
+    </menus.Menu>
+  </div>
+}
