@@ -91,8 +91,28 @@ figure { grid-area: plate; margin: 0 }
   user-select: none;
 }
 
-.plate > svg { position: absolute; inset: 0; width: 100%; height: 100% }
+.plate svg, .mist { position: absolute; inset: 0; width: 100%; height: 100% }
 .surface { cursor: crosshair; touch-action: none }
+
+.sheet { overflow: visible; will-change: transform }
+
+/* The mist thins while the brush is down, so that it hides nothing that's being worked on. */
+.mist { opacity: 0.96; transition: opacity 0.5s; animation: drift 13s ease-in-out infinite alternate }
+.mist.thin { opacity: 0.2 }
+
+.steam {
+  fill: #fffdf6;
+  stroke: #746c60;
+  stroke-width: 8;
+  transform-box: fill-box;
+  transform-origin: center;
+  animation: puff 2.4s ease-out infinite;
+}
+
+.still .mist, .still .steam { animation-play-state: paused }
+
+@keyframes drift { from { translate: -0.8% } to { translate: 0.8% } }
+@keyframes puff { from { scale: 0.2 } 60% { opacity: 0.9 } to { scale: 1.6; translate: 0 -520px; opacity: 0 } }
 
 @media (max-width: 52rem) and (orientation: portrait) {
   .studio { grid-template: "header" "plate" "actions" / minmax(0, 1fr); padding: 0.6rem }

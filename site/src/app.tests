@@ -1,6 +1,6 @@
-import test_tabs { BrowserTab, css, open_blank_tab, open_tab }
+import test_tabs { BrowserTab, css, open_blank_tab, open_tab, wait }
 import ./hand { draw, move_to, open_blank_plate, start_drawing, surface }
-import ./readback { marks }
+import ./readback { marks, number }
 
 with test_tabs
 
@@ -107,4 +107,37 @@ test "a second finger doesn't disturb a stroke, and a canceled touch leaves noth
   expect extents(tab, "tether") == [(40.0, 40.0), (81.0, 81.0)]
   tab.cancel_touch()
   expect marks(tab, "girder").is_empty() and tab.is_disabled("Undo")
+}
+
+// Where the tram's wheels are, in meters.
+fn tram(tab: BrowserTab) -> (F64, F64) {
+  transform = tab.attribute(css(".tram"), "transform") else panic("a tram is placed")
+  words = transform.replace("(", " ").replace(")", " ").split(' ').list()
+  (number(words[1]) / 100.0, 135.0 - number(words[2]) / 100.0)
+}
+
+test "a tram climbs a new line from its lower end, and can be stopped" {
+  tab = open_blank_plate()
+  tab.set_frame_rate(5)
+  wait(1s)
+  draw(tab, "Track", [(40, 60), (140, 40)])
+  expect tram(tab).0.is_near(136.0, 0.5)
+  wait(5s)
+  tab.click("Stop the tram")
+  (x, y) = tram(tab)
+  expect 85.0 < x < 100.0 and y.is_near(60.0 - (x - 40.5) / 5.0, 0.02)
+  wait(2s)
+  expect tram(tab) == (x, y)
+  tab.click("Run the tram")
+  wait(1s)
+  expect tram(tab).0 < x - 5.0
+}
+
+test "the tram waits in view for someone who has asked for less motion" {
+  tab = open_blank_tab()
+  tab.set_reduced_motion(true)
+  tab.visit("/")
+  before = tram(tab)
+  wait(2s)
+  expect tram(tab) == before and 50.0 < before.0 < 190.0
 }

@@ -1,10 +1,13 @@
 // The picture, and the surface that the brush touches.
 import ./engraving/landscape { landscape }
 import ./engraving/pen { Layer, Pen, meters, view_box }
-import ./engraving/sky { backdrop }
+import ./engraving/sky { backdrop, valley_mist }
+import ./engraving/tram
 import ./engraving/works { Works }
 import ./rules/grid { Spot, columns, meter, sky_height }
+import ./rules/track { Track }
 import ./studio
+import ./traffic
 
 // The brush keeps this far from the top and the bottom, so that a tram stays in the picture.
 const top_margin = 7 * meter
@@ -14,15 +17,22 @@ const bottom_margin = 2 * meter
 live valley = studio.plan.valley
 live ground = landscape(@valley)
 live built = Works(studio.plan)
+live mist = valley_mist() + studio.plan.lines.flat_map(line => tram.mist(line))
 
 // Each sheet is an <svg> of its own, so that the browser repaints only the ones that change.
 pub view Plate() {
-  <div class="plate">
+  <div class="plate" class.still={not traffic.is_running}>
     <Sheet><Layers layers={backdrop()}/></Sheet>
     <Sheet><Layers layers={@built.standing}/></Sheet>
     <Sheet><Layers layers={@ground}/></Sheet>
     <Sheet><Layers layers={@built.buried}/></Sheet>
+    <Sheet>
+      for i, line in studio.plan.lines key i { <Tram track={line.track}/> }
+    </Sheet>
     <Sheet><Layers layers={@built.foreground}/></Sheet>
+    <div class="mist" class.thin={studio.gesture is not none}>
+      <Sheet><Layers layers={@mist}/></Sheet>
+    </div>
     <Surface/>
   </div>
 }
@@ -41,6 +51,17 @@ view Layers(layers: [Layer]) {
       stroke-width={layer.ink.width}
     />
   }
+}
+
+view Tram(track: Track) {
+  live car = tram.car()
+
+  <g class="tram" transform={tram.placement(track, traffic.seconds).transform()}>
+    for puff in 0..4 {
+      <circle class="steam" cy={sky_height - 480} r="90" style.animation-delay="{-600 * puff}ms"/>
+    }
+    <Layers layers={@car}/>
+  </g>
 }
 
 view Surface() {

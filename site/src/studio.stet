@@ -1,6 +1,7 @@
 // The page's state: the scene, the tool in hand and the stroke that's under way.
 import extra/undo { History }
 import widgets/toasts
+import ./traffic
 import ./rules/grid { Spot }
 import ./rules/presets { Preset }
 import ./rules/scene { Brush, Refusal, Scene }
@@ -58,6 +59,7 @@ pub fn finish_stroke(pointer: Int) {
   }
 
   change_to(painted)
+  if held.brush == :track { traffic.restart() }
 }
 
 pub fn abandon_stroke() { @gesture = none }
@@ -65,6 +67,7 @@ pub fn abandon_stroke() { @gesture = none }
 pub fn open(preset: Preset) {
   pick_up(if preset == :blank { :ground } else { :track })
   change_to(preset.scene())
+  traffic.restart()
 }
 
 // In the middle of a stroke, this takes back only that stroke.

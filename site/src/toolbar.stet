@@ -1,6 +1,7 @@
 // The tools, and the buttons that act on the whole plate.
 import icons { Icon }
 import widgets/menus
+import ./traffic
 import ./rules/presets { Preset }
 import ./rules/scene { Brush }
 import ./studio
@@ -36,6 +37,13 @@ pub view Actions() {
     </button>
     <button class="ghost" disabled={not studio.can_redo} on.click={studio.go_forward()}>
       <Icon name={icons.redo_2}/>"Redo"
+    </button>
+    <button class="ghost" on.click={traffic.start_or_stop()}>
+      if traffic.is_running {
+        <Icon name={icons.pause}/>"Stop the tram"
+      } else {
+        <Icon name={icons.play}/>"Run the tram"
+      }
     </button>
     <menus.Menu class="ghost">
       view label() { <Icon name={icons.images}/>"New plate" }

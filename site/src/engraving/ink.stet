@@ -33,6 +33,7 @@ pub table Ink | fill: Literal | stroke: Literal | width: Int {
   chord       | "none"        | "#5a2f27"       | 60
   girder      | "#743a2e"     | "#2e261e"       | 12
   rivet       | "#e0bb97"     | "none"          | 0
+  soot        | "#2e261e"     | "none"          | 0
   tether      | "none"        | "#2e261e"       | 24
   fine_line   | "none"        | "#2e261e"       | 9
   hatch       | "none"        | "#3d3226"       | 6

@@ -18,6 +18,11 @@ pub fn backdrop() -> List<Layer> {
     + sea_of_cloud(8.0, 4)
 }
 
+// These drift in front of the hills.
+pub fn valley_mist() -> List<Layer> {
+  cloud((26.0, 21.0), 30.0, 9.0, 21) + cloud((212.0, 29.0), 34.0, 10.0, 34)
+}
+
 fn ruled_sky() -> List<Layer> {
   var pen = Pen()
   pen.box(:paper, 0.0, 0.0, plate_width, plate_height)

@@ -8,7 +8,10 @@ import ./track { Track }
 import ./valley { Valley }
 
 pub const most_tracks = 6
-const shortest_track = 6
+
+// A track has to be as long as its tram.
+const shortest_track = 10
+
 const narrowest_river = 5
 const lowest_ground = 6 * meter
 

@@ -28,8 +28,8 @@ test "a track that stops just short reaches the edge or the hill" {
 
 test "a dab lays no track, and nor does a seventh stroke" {
   var scene = plain()
-  expect scene.draw(:track, [(50, 40), (54, 90)]) fails Refusal.too_short
-  for n in 1..=6 { scene.draw(:track, [(50, 20 * n), (55, 20 * n)]) }
+  expect scene.draw(:track, [(50, 40), (58, 90)]) fails Refusal.too_short
+  for n in 1..=6 { scene.draw(:track, [(50, 20 * n), (59, 20 * n)]) }
   expect scene.draw(:track, [(50, 30), (90, 30)]) fails Refusal.too_many_tracks
 }
 
