@@ -37,6 +37,7 @@ fn piers(tab: BrowserTab) -> List<F64> { marks(tab, "pilaster").map(mark => mark
 test "arches grow behind the brush, and stay when it's lifted" {
   tab = open_blank_plate()
   start_drawing(tab, "Track", [(40, 30), (80, 30)])
+  wait(50ms)
   expect (piers(tab).min(), piers(tab).max()) == (40.0, 81.0)
   move_to(tab, (160, 30))
   tab.pointer_up()
@@ -103,6 +104,7 @@ test "a second finger doesn't disturb a stroke, and a canceled touch leaves noth
   tab.finger_down(surface(), 15000.0, 2000.0, finger: 2)
   tab.finger_move(surface(), 17000.0, 2000.0, finger: 2)
   tab.finger_up(finger: 2)
+  wait(50ms)
   expect extents(tab, "girder") == [(40.0, 81.0)]
   expect extents(tab, "tether") == [(40.0, 40.0), (81.0, 81.0)]
   tab.cancel_touch()

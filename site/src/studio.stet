@@ -14,6 +14,7 @@ pub data Gesture { pointer: Int, brush: Brush, stroke: Stroke }
 pub var brush: Brush? = Brush.track
 pub var gesture: Gesture? = none
 
+var engraved_gesture: Gesture? = none
 var finished = Preset.gorge.scene()
 var history = History<Scene>.new(max_steps: 200)
 
@@ -21,7 +22,18 @@ pub live can_undo = @history.can_undo()
 pub live can_redo = @history.can_redo()
 
 // This includes the stroke that's under way, so the arches grow behind the brush.
-pub live plan = previewed(@finished, @gesture).plan()
+pub live plan = previewed(@finished, @engraved_gesture).plan()
+
+// Engraving the plate takes longer than a frame. So the pencil line follows every move, and the
+// engraving catches up with it after a pause, which leaves time to hear the pointer.
+task follow_the_brush {
+  run while @gesture is not none
+
+  loop {
+    await sleep(40ms)
+    @engraved_gesture = @gesture
+  }
+}
 
 fn previewed(take draft: Scene, under_way: Gesture?) -> Scene {
   if under_way is some(held) {
@@ -62,7 +74,10 @@ pub fn finish_stroke(pointer: Int) {
   if held.brush == :track { traffic.restart() }
 }
 
-pub fn abandon_stroke() { @gesture = none }
+pub fn abandon_stroke() {
+  @gesture = none
+  @engraved_gesture = none
+}
 
 pub fn open(preset: Preset) {
   pick_up(if preset == :blank { :ground } else { :track })
