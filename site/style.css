@@ -11,6 +11,15 @@
   --ink: #2e261e;
   --faded-ink: #675a47;
   --rule: #b9aa8a;
+  --background: #f3ead5;
+  --foreground: #2e261e;
+  --card: #faf4e4;
+  --popover: #faf4e4;
+  --secondary: #ebe0c6;
+  --accent: #ebe0c6;
+  --muted: #ebe0c6;
+  --muted-foreground: #675a47;
+  --border: #d3c5a5;
 }
 
 html, body { background: var(--paper); color: var(--ink) }
@@ -21,6 +30,7 @@ html, body { background: var(--paper); color: var(--ink) }
   grid-template:
     "header plate" auto
     "actions plate" 1fr
+    "rules report" auto
     / 11.5rem minmax(0, max(30rem, (100dvh - 8rem) * 16 / 9));
   justify-content: center;
   gap: 0 1.75rem;
@@ -81,45 +91,56 @@ h1 small {
 }
 
 figure { grid-area: plate; margin: 0 }
-.frame { padding: 5px; border: 2px solid var(--ink) }
+.frame { container-type: inline-size; padding: 5px; border: 2px solid var(--ink) }
+
+figcaption { margin-top: 0.8rem; font-size: 1.3rem; font-style: italic; line-height: 1.25; text-align: center }
 
 .plate {
   position: relative;
-  width: 100%;
+  width: 100cqw;
   aspect-ratio: 16 / 9;
   overflow: clip;
   user-select: none;
 }
 
 .plate svg, .mist { position: absolute; inset: 0; width: 100%; height: 100% }
-.surface { cursor: crosshair; touch-action: none }
+.surface.drawing { cursor: crosshair; touch-action: none }
 
-.sheet { overflow: visible; will-change: transform }
+
+/* This gives each sheet a layer. Naming `transform` would too, but would blur it when zoomed. */
+.sheet { overflow: visible; will-change: opacity }
 
 /* The mist thins while the brush is down, so that it hides nothing that's being worked on. */
 .mist { opacity: 0.96; transition: opacity 0.5s; animation: drift 13s ease-in-out infinite alternate }
 .mist.thin { opacity: 0.2 }
 
-.steam {
-  fill: #fffdf6;
-  stroke: #746c60;
-  stroke-width: 8;
-  transform-box: fill-box;
-  transform-origin: center;
-  animation: puff 2.4s ease-out infinite;
-}
+.steam { fill: #fffdf6; stroke: #746c60; stroke-width: 8 }
 
-.still .mist, .still .steam { animation-play-state: paused }
+.still .mist { animation-play-state: paused }
 
 @keyframes drift { from { translate: -0.8% } to { translate: 0.8% } }
-@keyframes puff { from { scale: 0.2 } 60% { opacity: 0.9 } to { scale: 1.6; translate: 0 -520px; opacity: 0 } }
+
+.report { grid-area: report }
+.company-rules { grid-area: rules }
+.company-rules p { margin: 0 0 0.6rem; color: var(--faded-ink); font-size: 0.95rem; line-height: 1.3 }
+
+h2 {
+  margin: 1.6rem 0 0.6rem;
+  padding-top: 0.7rem;
+  border-top: 3px double var(--ink);
+  font-size: 0.9rem;
+  font-weight: 400;
+  letter-spacing: 0.16em;
+  text-transform: uppercase;
+}
 
 @media (max-width: 52rem) and (orientation: portrait) {
-  .studio { grid-template: "header" "plate" "actions" / minmax(0, 1fr); padding: 0.6rem }
+  .studio { grid-template: "header" "plate" "actions" "report" "rules" / minmax(0, 1fr); padding: 0.6rem }
   h1 { margin-bottom: 0.6rem; font-size: 1.2rem }
   h1 small { display: inline; font-size: 1rem }
   .tools { grid-auto-flow: column; grid-auto-columns: 1fr }
   .tools button { flex-direction: column; gap: 0.1rem; height: auto; padding: 0.4rem 0; font-size: 0.9rem }
+  figcaption { font-size: 1.05rem }
   .hint { min-height: 2lh; align-content: center; margin: 0.3rem 0 }
   .actions { grid-template-columns: 1fr 1fr; margin-top: 0.75rem }
 }

@@ -1,5 +1,8 @@
 import widgets/toasts
-import ./plate { Plate }
+import ./report { Report }
+import ./rules/figures
+import ./studio
+import ./spyglass { Spyglass }
 import ./toolbar { Actions, Tools }
 
 view Page() {
@@ -9,9 +12,11 @@ view Page() {
       <Tools/>
     </header>
     <figure>
-      <div class="frame"><Plate/></div>
+      <div class="frame"><Spyglass/></div>
+      <figcaption>{figures.caption(studio.plan)}</figcaption>
     </figure>
     <Actions/>
+    <Report/>
     <toasts.ToastList/>
   </main>
 }

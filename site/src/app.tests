@@ -143,3 +143,44 @@ test "the tram waits in view for someone who has asked for less motion" {
   wait(2s)
   expect tram(tab) == before and 50.0 < before.0 < 190.0
 }
+
+test "a stroke lands under the pointer when the plate is magnified" {
+  tab = open_blank_plate()
+  whole = tab.bounding_box(surface()).width
+  tab.click("Zoom in")
+  expect tab.bounding_box(surface()).width.is_near(2.0 * whole, 1.0)
+  draw(tab, "Track", [(100, 60), (130, 60)])
+  expect (piers(tab).min(), piers(tab).max()) == (100.0, 131.0)
+}
+
+test "the Look tool moves the view, and draws nothing" {
+  tab = open_tab("/")
+  tab.click("Zoom in")
+  before = tab.bounding_box(surface())
+  draw(tab, "Look", [(100, 60), (130, 60)])
+  expect tab.bounding_box(surface()) != before and tab.is_disabled("Undo")
+}
+
+test "a ride keeps the tram in the middle, and ends when a brush is picked up" {
+  tab = open_tab("/")
+  tab.set_frame_rate(4)
+  whole = tab.bounding_box(surface())
+  tab.click("Ride along")
+  wait(7s)
+  close = tab.bounding_box(surface())
+  expect close.width.is_near(3.0 * whole.width, 1.0)
+  expect (close.x + close.width * tram(tab).0 / 240.0).is_near(whole.x + whole.width / 2.0, 2.0)
+  tab.click("Track")
+  expect tab.bounding_box(surface()) == whole and tab.is_visible("Ride along")
+}
+
+test "a ride shows nothing beyond the plate, and Show all ends it" {
+  tab = open_tab("/")
+  whole = tab.bounding_box(surface())
+  tab.click("Ride along")
+  wait(100ms)
+  expect tab.bounding_box(surface()).x.is_near(whole.x, 0.5)
+  tab.click("Show all")
+  wait(100ms)
+  expect tab.bounding_box(surface()) == whole and tab.is_visible("Ride along")
+}

@@ -5,7 +5,7 @@ import ./engraving/sky { backdrop, valley_mist }
 import ./engraving/tram
 import ./engraving/works { Works }
 import ./rules/grid { Spot, columns, meter, sky_height }
-import ./rules/track { Track }
+import ./rules/line { Line }
 import ./studio
 import ./traffic
 
@@ -17,6 +17,7 @@ const bottom_margin = 2 * meter
 live valley = studio.plan.valley
 live ground = landscape(@valley)
 live built = Works(studio.plan)
+live car = tram.car()
 live mist = valley_mist() + studio.plan.lines.flat_map(line => tram.mist(line))
 
 // Each sheet is an <svg> of its own, so that the browser repaints only the ones that change.
@@ -27,7 +28,7 @@ pub view Plate() {
     <Sheet><Layers layers={@ground}/></Sheet>
     <Sheet><Layers layers={@built.buried}/></Sheet>
     <Sheet>
-      for i, line in studio.plan.lines key i { <Tram track={line.track}/> }
+      for i, line in studio.plan.lines key i { <Tram line={line}/> }
     </Sheet>
     <Sheet><Layers layers={@built.foreground}/></Sheet>
     <div class="mist" class.thin={studio.gesture is not none}>
@@ -53,13 +54,11 @@ view Layers(layers: [Layer]) {
   }
 }
 
-view Tram(track: Track) {
-  live car = tram.car()
-
-  <g class="tram" transform={tram.placement(track, traffic.seconds).transform()}>
-    for puff in 0..4 {
-      <circle class="steam" cy={sky_height - 480} r="90" style.animation-delay="{-600 * puff}ms"/>
-    }
+view Tram(line: Line) {
+  for i, puff in tram.steam(line, traffic.seconds) key i {
+    <circle class="steam" cx={puff.x} cy={puff.y} r={puff.radius} opacity={puff.opacity}/>
+  }
+  <g class="tram" transform={tram.placement(line.track, traffic.seconds).transform()}>
     <Layers layers={@car}/>
   </g>
 }
@@ -67,16 +66,25 @@ view Tram(track: Track) {
 view Surface() {
   <svg
     class="surface"
+    class.drawing={studio.brush is not none}
     viewBox={view_box}
     role="img"
     aria-label="The plate"
-    on.pointerdown={if event.button == 0 { studio.begin_stroke(event.id, spot_under(event)) }}
+    on.pointerdown={press(event)}
     on.pointermove={studio.extend_stroke(event.id, spot_under(event))}
     on.pointerup={studio.finish_stroke(event.id)}
     on.pointercancel={studio.abandon_stroke()}
   >
     if studio.gesture is some(gesture) { <Layers layers={pencil_line(gesture.stroke.spots)}/> }
   </svg>
+}
+
+fn press(event: PointerEvent) {
+  if studio.brush is none or event.button != 0 { return }
+
+  // The zooming frame would otherwise take this as the start of a drag.
+  event.stop_propagation()
+  studio.begin_stroke(event.id, spot_under(event))
 }
 
 fn spot_under(event: PointerEvent) -> Spot {

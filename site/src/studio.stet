@@ -13,6 +13,7 @@ pub data Gesture { pointer: Int, brush: Brush, stroke: Stroke }
 // With no brush, dragging moves the view.
 pub var brush: Brush? = Brush.track
 pub var gesture: Gesture? = none
+pub var is_riding = false
 
 var engraved_gesture: Gesture? = none
 var finished = Preset.gorge.scene()
@@ -47,6 +48,19 @@ fn previewed(take draft: Scene, under_way: Gesture?) -> Scene {
 pub fn pick_up(chosen: Brush?) {
   abandon_stroke()
   @brush = chosen
+  @is_riding = false
+}
+
+pub fn ride_along() {
+  pick_up(none)
+  @is_riding = true
+  if not traffic.is_running { traffic.start_or_stop() }
+}
+
+task end_a_ride_with_no_tram {
+  run while @is_riding and @finished.tracks.is_empty()
+
+  pick_up(:track)
 }
 
 pub fn begin_stroke(pointer: Int, spot: Spot) {

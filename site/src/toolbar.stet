@@ -12,6 +12,7 @@ pub view Tools() {
     <Tool brush={Brush.river}><Icon name={icons.waves}/>"River"</Tool>
     <Tool brush={Brush.track}><Icon name={icons.train_track}/>"Track"</Tool>
     <Tool brush={Brush.eraser}><Icon name={icons.eraser}/>"Rub out"</Tool>
+    <Tool brush={none}><Icon name={icons.hand}/>"Look"</Tool>
   </div>
   <p class="hint" aria-live="polite">{hint(studio.brush)}</p>
 }
@@ -21,7 +22,7 @@ view Tool(brush: Brush?, children: view()) {
 }
 
 fn hint(brush: Brush?) -> Str {
-  chosen = brush else return ""
+  chosen = brush else return "Double-click or pinch to count the stones. Drag to look around."
   match chosen {
     :ground => "Drag a skyline across the plate. Make the valley deep."
     :river => "Drag from bank to bank. A wide river will need iron."
@@ -44,6 +45,14 @@ pub view Actions() {
       } else {
         <Icon name={icons.play}/>"Run the tram"
       }
+    </button>
+    <button
+      class="ghost"
+      disabled={studio.plan.lines.is_empty()}
+      on.click={if studio.is_riding { studio.pick_up(:track) } else { studio.ride_along() }}
+    >
+      <Icon name={icons.tram_front}/>
+      if studio.is_riding { "Step off" } else { "Ride along" }
     </button>
     <menus.Menu class="ghost">
       view label() { <Icon name={icons.images}/>"New plate" }

@@ -21,6 +21,7 @@ pub table Ink | fill: Literal | stroke: Literal | width: Int {
   pale_stone  | "#f0e0be"     | "#54442f"       | 7
   stone       | "#e4cda4"     | "#54442f"       | 7
   dark_stone  | "#d2b488"     | "#54442f"       | 7
+  hatch       | "none"        | "#3d3226"       | 6
   shadow      | "#2e261e80"   | "none"          | 0
   ring_stone  | "#f8efd9"     | "#2e261e"       | 10
   keystone    | "#d9a679"     | "#2e261e"       | 13
@@ -36,7 +37,6 @@ pub table Ink | fill: Literal | stroke: Literal | width: Int {
   soot        | "#2e261e"     | "none"          | 0
   tether      | "none"        | "#2e261e"       | 24
   fine_line   | "none"        | "#2e261e"       | 9
-  hatch       | "none"        | "#3d3226"       | 6
   outline     | "none"        | "#2e261e"       | 17
   cloud       | "#fbf6e9"     | "none"          | 0
   cloud_edge  | "none"        | "#746c60"       | 11

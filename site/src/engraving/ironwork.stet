@@ -56,7 +56,7 @@ pub fn balloon(edit pen: Pen, track: Track, post: Int) {
     pen.shape(if gore % 2 == 0 { :crimson } else { :cream }, left + right.reversed())
   }
 
-  for line in 0..8 { pen.line(:hatch, seam(neck, 0.62 + 0.04 * F64(line))) }
+  for line in 0..8 { pen.line(:fine_line, seam(neck, 0.62 + 0.04 * F64(line))) }
   for side in [-1.0, -0.35, 0.35, 1.0] {
     pen.line(:fine_line, [(x + side, neck.1), (x, rail + 5.5)])
   }

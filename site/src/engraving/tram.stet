@@ -6,10 +6,12 @@ import ../rules/line { Line }
 import ../rules/track { Track }
 import ./clouds { cloud }
 import ./deck { rail_at }
+import ./noise { whole }
 import ./pen { Layer, Pen, centimeters, curve, mix }
 
 const half_length = tram_length / 2.0
 const axle = 2.2
+const chimney_top = 4.6
 
 // The middle of its wheelbase is at the plate's bottom left corner, until `placement` moves it.
 pub fn car() -> List<Layer> {
@@ -34,7 +36,7 @@ pub fn car() -> List<Layer> {
     :soot,
     curve(12, t => (mix(-half_length, half_length, t), 3.5 + 0.45 * (pi * t).sin().abs().sqrt())),
   )
-  fittings.shape(:soot, [(-0.2, 3.8), (-0.33, 4.6), (0.33, 4.6), (0.2, 3.8)])
+  fittings.shape(:soot, [(-0.2, 3.8), (-0.33, chimney_top), (0.33, chimney_top), (0.2, 3.8)])
   body.layers() + fittings.layers()
 }
 
@@ -60,6 +62,28 @@ pub fn placement(track: Track, seconds: F64) -> Placement {
 
 pub fn Placement.transform(self) -> Text {
   "translate({@x} {@y}) rotate({@degrees.to_fixed(1)}) translate(0 -{sky_height})"
+}
+
+// A puff of steam, in the picture's own units.
+pub data Puff { x: Int, y: Int, radius: Int, opacity: F64 }
+
+// Each puff trails back toward where it left the chimney. The driver makes none in a tunnel.
+pub fn steam(line: Line, seconds: F64) -> List<Puff> {
+  tram_at = placement(line.track, seconds)
+  var puffs = List<Puff>()
+  for number in reverse 0..8 {
+    age = (F64(number) + (seconds * 4.0).floor_mod(1.0)) / 8.0
+    x = tram_position(line.track, max(0.0, seconds - 0.8 * age))
+    if line.is_underground(whole(x)) { continue }
+    puffs.push(Puff {
+      x: centimeters(x + chimney_top * tram_at.degrees.to_radians().sin()),
+      y: sky_height - centimeters(rail_at(line.track, x) + chimney_top + 3.6 * age.sqrt()),
+      radius: centimeters(0.3 + 1.3 * age),
+      opacity: 1.0 - age * age,
+    })
+  }
+
+  puffs
 }
 
 // Mist lies where a line first comes into the open. A line that's all tunnel has none.

@@ -53,3 +53,7 @@ fn Stretch.new(site: Site, run: Run<Kind>) -> Stretch {
 pub fn Line.bridges(self) -> List<Bridge> {
   @stretches.filter_map(stretch => if stretch.work is :span(bridge) { bridge } else { none })
 }
+
+pub fn Line.is_underground(self, column: Int) -> Bool {
+  @stretches.any(stretch => stretch.work is :tunnel and stretch.from <= column < stretch.to)
+}

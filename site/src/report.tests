@@ -1,0 +1,34 @@
+import test_tabs { css }
+import ./hand { draw, open_blank_plate }
+import ./readback { marks }
+
+with test_tabs
+
+test "a blank plate says what to do" {
+  tab = open_blank_plate()
+  expect tab.texts(css("figcaption")) == ["A valley that is waiting for its railway"]
+  expect tab.is_visible("Nothing is built yet. Draw a track across the plate.")
+}
+
+// A pier 46 m high costs 220, so 60 m is cheapest in four bays: 1560, against 1640 or 1600.
+test "the caption and the report count what was built" {
+  tab = open_blank_plate()
+  draw(tab, "River", [(150, 14), (179, 14)])
+  draw(tab, "Track", [(20, 60), (79, 60)])
+  draw(tab, "Track", [(130, 16), (199, 16)])
+  draw(tab, "Track", [(90, 5), (119, 5)])
+  draw(tab, "Track", [(160, 90), (169, 90)])
+  expect tab.texts(css("figcaption")) == [
+    "170 meters of tramway, with 8 arches in 2 tiers, 2 iron girders, 2 embankments and 1 tunnel",
+  ]
+  expect (marks(tab, "keystone").size, marks(tab, "girder").size) == (8, 2)
+  cells = tab.texts(css(".report tbody :is(th, td)"))
+  expect cells.chunks(5).map(row => row.join(" | ")) == [
+    "Span | 1 | 20 | 60 | Up to 46 m high, with 5 piers and 8 arches",
+    "Embankment | 2 | 130 | 20 | Up to 2 m high",
+    "Span | 2 | 150 | 30 | Up to 3 m high, with 1 iron girder",
+    "Embankment | 2 | 180 | 20 | Up to 2 m high",
+    "Tunnel | 3 | 90 | 30 | Up to 9 m deep",
+    "Span | 4 | 160 | 10 | Up to 77 m high, with 1 iron girder and 2 balloons",
+  ]
+}
