@@ -1,4 +1,5 @@
 // The page's state: the scene, the tool in hand and the stroke that's under way.
+import storage
 import extra/undo { History }
 import widgets/toasts
 import ./traffic
@@ -16,8 +17,11 @@ pub var gesture: Gesture? = none
 pub var is_riding = false
 
 var engraved_gesture: Gesture? = none
-var finished = Preset.gorge.scene()
 var history = History<Scene>.new(max_steps: 200)
+
+// After a change in another tab, Undo here would wipe out that tab's work.
+live saved = storage.slot("scene", Preset.gorge.scene(), on.outside_change: @history.clear())
+live finished = @saved.value
 
 pub live can_undo = @history.can_undo()
 pub live can_redo = @history.can_redo()
@@ -101,19 +105,21 @@ pub fn open(preset: Preset) {
 
 // In the middle of a stroke, this takes back only that stroke.
 pub fn go_back() {
-  if @gesture is none { @history.undo(edit @finished) }
+  var earlier = copy @finished
+  if @gesture is none and @history.undo(edit earlier) { @saved.set(earlier) }
   abandon_stroke()
 }
 
 pub fn go_forward() {
+  var later = copy @finished
+  if @history.redo(edit later) { @saved.set(later) }
   abandon_stroke()
-  @history.redo(edit @finished)
 }
 
 fn change_to(next: Scene) {
   if next == @finished { return }
   @history.record(@finished)
-  @finished = next
+  @saved.set(next)
 }
 
 table explanation(refusal: Refusal) -> Str {

@@ -1,4 +1,5 @@
 // Everything that someone has drawn, and what each brush does to it.
+import json { Json }
 import ./grading { lay_track }
 import ./grid { Column, Height, Spot, columns, meter, nearest_height }
 import ./line { Line }
@@ -26,6 +27,7 @@ pub type Brush = ground | track | river | eraser
 pub type Refusal = too_short | too_many_tracks | nothing_to_erase
 
 pub data Scene { valley: Valley, tracks: List<Track> = [] } where tracks.size <= most_tracks
+pub Scene is Json
 
 // What gets engraved: the valley as its rivers have left it, and the works for each track.
 pub data Plan { valley: Valley, lines: List<Line> }

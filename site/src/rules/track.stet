@@ -1,10 +1,12 @@
 // A line of rails, with one height for each column that it crosses.
+import json { Json }
 import ./grid { Column, Height, columns, meter }
 
 // The room that a tram needs above its rails, including the lining of a tunnel.
 pub const headroom = 6 * meter
 
 pub data Track { from: Column, rails: List<Height> } where 1 <= rails.size <= columns - from
+pub Track is Json
 
 // The post at its right end.
 pub fn Track.to(self) -> Int { @from + @rails.size }

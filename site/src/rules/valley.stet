@@ -1,4 +1,5 @@
 // The ground and its rivers.
+import json { Json }
 import ./grid { Column, Height, columns, meter, nearest_column, nearest_height }
 import ./runs { Run, runs }
 
@@ -7,6 +8,8 @@ const freeboard = meter / 2
 
 pub data Valley { ground: List<Height>, wet: List<Bool> }
   where ground.size == columns and wet.size == columns
+
+pub Valley is Json
 
 pub fn Valley.flat(height: Height) -> Valley {
   Valley { ground: List.filled(columns, height), wet: List.filled(columns, false) }
