@@ -105,6 +105,10 @@ figcaption { margin-top: 0.8rem; font-size: 1.3rem; font-style: italic; line-hei
 
 .plate svg, .mist { position: absolute; inset: 0; width: 100%; height: 100% }
 .surface.drawing { cursor: crosshair; touch-action: none }
+.surface { outline: none }
+.surface:focus-visible { outline: 2px solid var(--primary); outline-offset: -2px }
+.pencil, .nib { fill: none; stroke: #a8382c; stroke-width: 30; stroke-linejoin: round }
+.surface:not(.drawing:focus-visible) .nib { display: none }
 
 
 /* This gives each sheet a layer. Naming `transform` would too, but would blur it when zoomed. */
@@ -121,6 +125,7 @@ figcaption { margin-top: 0.8rem; font-size: 1.3rem; font-style: italic; line-hei
 @keyframes drift { from { translate: -0.8% } to { translate: 0.8% } }
 
 .report { grid-area: report }
+.report details { max-width: 26rem; margin-top: 1.5rem }
 .company-rules { grid-area: rules }
 .company-rules p { margin: 0 0 0.6rem; color: var(--faded-ink); font-size: 0.95rem; line-height: 1.3 }
 

@@ -1,4 +1,6 @@
+import widgets/shortcuts
 import widgets/toasts
+import ./keys
 import ./report { Report }
 import ./rules/figures
 import ./studio
@@ -6,7 +8,12 @@ import ./spyglass { Spyglass }
 import ./toolbar { Actions, Tools }
 
 view Page() {
-  <main class="studio light">
+  var listener = shortcuts.Listener()
+
+  <main
+    class="studio light"
+    on.keydown={if @listener.press(event, keys.commands) is some(shortcut) { keys.run(shortcut) }}
+  >
     <header>
       <h1>"Viaducts " <small>"above the"</small> " Clouds"</h1>
       <Tools/>

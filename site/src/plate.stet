@@ -1,17 +1,13 @@
-// The picture, and the surface that the brush touches.
+// The picture, as a stack of sheets from the sky to the mist.
 import ./engraving/landscape { landscape }
-import ./engraving/pen { Layer, Pen, meters, view_box }
+import ./engraving/pen { Layer, view_box }
 import ./engraving/sky { backdrop, valley_mist }
 import ./engraving/tram
 import ./engraving/works { Works }
-import ./rules/grid { Spot, columns, meter, sky_height }
 import ./rules/line { Line }
 import ./studio
+import ./surface { Surface }
 import ./traffic
-
-// The brush keeps this far from the top and the bottom, so that a tram stays in the picture.
-const top_margin = 7 * meter
-const bottom_margin = 2 * meter
 
 // Going through `valley` keeps the ground from being engraved again while a track is drawn.
 live valley = studio.plan.valley
@@ -61,40 +57,4 @@ view Tram(line: Line) {
   <g class="tram" transform={tram.placement(line.track, traffic.seconds).transform()}>
     <Layers layers={@car}/>
   </g>
-}
-
-view Surface() {
-  <svg
-    class="surface"
-    class.drawing={studio.brush is not none}
-    viewBox={view_box}
-    role="img"
-    aria-label="The plate"
-    on.pointerdown={press(event)}
-    on.pointermove={studio.extend_stroke(event.id, spot_under(event))}
-    on.pointerup={studio.finish_stroke(event.id)}
-    on.pointercancel={studio.abandon_stroke()}
-  >
-    if studio.gesture is some(gesture) { <Layers layers={pencil_line(gesture.stroke.spots)}/> }
-  </svg>
-}
-
-fn press(event: PointerEvent) {
-  if studio.brush is none or event.button != 0 { return }
-
-  // The zooming frame would otherwise take this as the start of a drag.
-  event.stop_propagation()
-  studio.begin_stroke(event.id, spot_under(event))
-}
-
-fn spot_under(event: PointerEvent) -> Spot {
-  column = (event.x / event.width * F64(columns)).to_int_clamped(0, columns - 1)
-  height = ((1.0 - event.y / event.height) * F64(sky_height)).round()
-  Spot { column, height: height.to_int_clamped(bottom_margin, sky_height - top_margin) }
-}
-
-fn pencil_line(spots: [Spot]) -> List<Layer> {
-  var pencil = Pen()
-  pencil.line(:pencil, spots.map(spot => (F64(spot.column) + 0.5, meters(spot.height))))
-  pencil.layers()
 }

@@ -1,5 +1,7 @@
 // The table of stretches under the plate, and the rules that they're built by.
 import extra/data_table
+import widgets/shortcuts
+import ./keys
 import ./rules/arch { widest_arch }
 import ./rules/figures
 import ./rules/grid { meter }
@@ -35,5 +37,10 @@ pub view Report() {
       empty="Nothing is built yet. Draw a track across the plate."
       style.max-height="32rem"
     />
+    <details>
+      <summary>"Drawing with the keyboard"</summary>
+      <p>"Tab to the plate. The arrow keys move the brush, and Space lowers or lifts it."</p>
+      <shortcuts.Sheet commands={keys.commands}/>
+    </details>
   </section>
 }

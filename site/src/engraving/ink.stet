@@ -41,5 +41,4 @@ pub table Ink | fill: Literal | stroke: Literal | width: Int {
   cloud       | "#fbf6e9"     | "none"          | 0
   cloud_edge  | "none"        | "#746c60"       | 11
   cloud_shade | "none"        | "#948f86"       | 7
-  pencil      | "none"        | "#a8382cb0"     | 30
 }

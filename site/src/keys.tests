@@ -1,0 +1,39 @@
+import test_tabs { css, open_tab }
+import ./hand { move_to, open_blank_plate, start_drawing, surface }
+
+with test_tabs
+
+test "a track can be drawn, undone and redone with the keyboard alone" {
+  tab = open_blank_plate()
+  tab.press("t")
+  tab.focus(surface())
+  for key in ["right", "down", "space", "right", "right", "right", "space"] { tab.press(key) }
+  cells = css(".report tbody :is(th, td)")
+  drawn: List<Text> = ["Span", "1", "25", "16", "Up to 84 m high, with 2 piers and 4 arches"]
+  expect tab.texts(cells) == drawn
+  tab.press("ctrl+z")
+  expect tab.count(css(".tram")) == 0
+  tab.press("ctrl+shift+z")
+  expect tab.texts(cells) == drawn
+}
+
+test "a stroke is dropped by Escape, by Undo or by a change of tool" {
+  tab = open_tab("/")
+  for key in ["escape", "ctrl+z", "g"] {
+    start_drawing(tab, "Track", [(40, 120), (80, 120)])
+    expect tab.count(css(".pencil")) == 1
+    tab.press(key)
+    move_to(tab, (120, 120))
+    tab.pointer_up()
+    expect tab.count(css(".pencil")) == 0 and tab.count(css(".tram")) == 1
+    expect tab.is_disabled("Undo")
+  }
+}
+
+test "a stroke by the keyboard is dropped when the focus leaves the plate" {
+  tab = open_tab("/")
+  tab.press_in(surface(), "space")
+  expect tab.count(css(".pencil")) == 1
+  tab.focus("Ground")
+  expect tab.count(css(".pencil")) == 0
+}

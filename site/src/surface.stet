@@ -1,0 +1,82 @@
+// The clear sheet on top of the plate, which turns a pointer or the keyboard into strokes.
+import ./engraving/pen { view_box }
+import ./rules/grid { Spot, columns, meter, nearest_column, sky_height }
+import ./studio
+
+// The brush keeps this far from the top and the bottom, so that a tram stays in the picture.
+const top_margin = 7 * meter
+const bottom_margin = 2 * meter
+
+// No real pointer has this id.
+const keyboard = -2
+
+pub view Surface() {
+  var nib = Spot { column: 20, height: 100 * meter }
+
+  fn steer(event: KeyEvent) {
+    if studio.brush is none or event.ctrl or event.alt or event.meta { return }
+    match event.key {
+      "ArrowLeft" => @nib = within_reach(@nib.column - 5, @nib.height)
+      "ArrowRight" => @nib = within_reach(@nib.column + 5, @nib.height)
+      "ArrowUp" => @nib = within_reach(@nib.column, @nib.height + 2 * meter)
+      "ArrowDown" => @nib = within_reach(@nib.column, @nib.height - 2 * meter)
+      " " if event.repeat => {}
+      " " if studio.gesture is none => studio.begin_stroke(keyboard, @nib)
+      " " => studio.finish_stroke(keyboard)
+      else => return
+    }
+
+    studio.extend_stroke(keyboard, @nib)
+    event.prevent_default()
+    event.stop_propagation()
+  }
+
+  <svg
+    class="surface"
+    class.drawing={studio.brush is not none}
+    viewBox={view_box}
+    role="application"
+    aria-label="The plate. The arrow keys move the brush, and Space lowers or lifts it."
+    tabindex="0"
+    on.pointerdown={press(event)}
+    on.pointermove={studio.extend_stroke(event.id, spot_under(event))}
+    on.pointerup={studio.finish_stroke(event.id)}
+    on.pointercancel={lose(event.id)}
+    on.keydown={steer(event)}
+    on.blur={lose(keyboard)}
+  >
+    if studio.gesture is some(gesture) {
+      <polyline class="pencil" points={gesture.stroke.spots.map(coordinates).join(" ")}/>
+    }
+    <circle class="nib" r="130" transform="translate({coordinates(@nib)})"/>
+  </svg>
+}
+
+fn press(event: PointerEvent) {
+  if studio.brush is none or event.button != 0 { return }
+
+  // The zooming frame would otherwise take this as the start of a drag.
+  event.stop_propagation()
+  studio.begin_stroke(event.id, spot_under(event))
+}
+
+fn lose(pointer: Int) {
+  if studio.gesture?.pointer == pointer { studio.abandon_stroke() }
+}
+
+fn spot_under(event: PointerEvent) -> Spot {
+  column = event.x / event.width * F64(columns)
+  height = (1.0 - event.y / event.height) * F64(sky_height)
+  within_reach(column.to_int_clamped(), height.round().to_int_clamped())
+}
+
+fn within_reach(column: Int, height: Int) -> Spot {
+  Spot {
+    column: nearest_column(column),
+    height: height.clamp(bottom_margin, sky_height - top_margin),
+  }
+}
+
+fn coordinates(spot: Spot) -> Text {
+  "{spot.column * meter + meter / 2} {sky_height - spot.height}"
+}
