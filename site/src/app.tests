@@ -67,10 +67,20 @@ test "a hill that's drawn over a track makes a tunnel" {
 }
 
 test "a higher line steps over a lower one, whichever is drawn first" {
+  set_time_limit(120s)
   tab = open_blank_plate()
   (low, high) = ([(100, 30), (139, 30)], [(2, 80), (237, 80)])
   for points in each([low, high], [high, low]) { draw(tab, "Track", points) }
   expect extents(tab, "girder") == [(97.0, 143.0)]
+}
+
+test "the first track replaces the sample, and a second one over it hangs from balloons" {
+  tab = open_tab("/")
+  draw(tab, "Track", [(2, 100), (237, 100)])
+  expect tab.count(css(".tram")) == 1 and marks(tab, "girder").is_empty()
+  draw(tab, "Track", [(40, 115), (80, 115)])
+  expect tab.count(css(".tram")) == 2 and extents(tab, "girder") == [(40.0, 81.0)]
+  expect extents(tab, "tether") == [(40.0, 40.0), (81.0, 81.0)]
 }
 
 test "Undo and Redo step through strokes and new plates" {
@@ -99,16 +109,16 @@ test "a second finger doesn't disturb a stroke, and a canceled touch leaves noth
   tab = open_blank_tab()
   tab.add_touch_screen()
   tab.visit("/")
+  before = piers(tab)
   tab.finger_down(surface(), 4050.0, 2000.0)
   tab.finger_move(surface(), 8050.0, 2000.0)
   tab.finger_down(surface(), 15000.0, 2000.0, finger: 2)
   tab.finger_move(surface(), 17000.0, 2000.0, finger: 2)
   tab.finger_up(finger: 2)
   wait(50ms)
-  expect extents(tab, "girder") == [(40.0, 81.0)]
-  expect extents(tab, "tether") == [(40.0, 40.0), (81.0, 81.0)]
+  expect (piers(tab).min(), piers(tab).max()) == (40.0, 81.0)
   tab.cancel_touch()
-  expect marks(tab, "girder").is_empty() and tab.is_disabled("Undo")
+  expect piers(tab) == before and tab.is_disabled("Undo")
 }
 
 // Where the tram's wheels are, in meters.

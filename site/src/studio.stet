@@ -23,6 +23,7 @@ var history = History<Scene>.new(max_steps: 200)
 live saved = storage.slot("scene", Preset.gorge.scene(), on.outside_change: @history.clear())
 live finished = @saved.value
 
+pub live is_sample = @finished.is_sample
 pub live can_undo = @history.can_undo()
 pub live can_redo = @history.can_redo()
 

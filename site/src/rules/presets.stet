@@ -52,7 +52,7 @@ pub fn Preset.scene(self) -> Scene {
     :blank => {}
   }
 
-  scene
+  Scene { ..scene, is_sample: true }
 }
 
 fn draw(edit scene: Scene, brush: Brush, points: [(Int, Int)]) {

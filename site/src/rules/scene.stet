@@ -26,7 +26,11 @@ pub type Brush = ground | track | river | eraser
 
 pub type Refusal = too_short | too_many_tracks | nothing_to_erase
 
-pub data Scene { valley: Valley, tracks: List<Track> = [] } where tracks.size <= most_tracks
+// A sample's tracks make way for the first one that's drawn. Otherwise they'd leave no place for
+// its piers, and someone's first line would be all iron.
+pub data Scene { valley: Valley, tracks: List<Track> = [], is_sample: Bool = false }
+  where tracks.size <= most_tracks
+
 pub Scene is Json
 
 // What gets engraved: the valley as its rivers have left it, and the works for each track.
@@ -78,6 +82,8 @@ fn craggy(heights: [Height], first: Column) -> List<Height> {
 fn Scene.add_track(edit self, stroke: Stroke) {
   if @tracks.size >= most_tracks { fail Refusal.too_many_tracks }
   if stroke.rightmost() - stroke.leftmost() + 1 < shortest_track { fail Refusal.too_short }
+  if @is_sample { @tracks.clear() }
+  @is_sample = false
   @tracks.push(lay_track(stroke, @valley.eroded()))
 }
 
