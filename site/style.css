@@ -93,7 +93,17 @@ h1 small {
 figure { grid-area: plate; margin: 0 }
 .frame { container-type: inline-size; padding: 5px; border: 2px solid var(--ink) }
 
-figcaption { margin-top: 0.8rem; font-size: 1.3rem; font-style: italic; line-height: 1.25; text-align: center }
+/* The zoom buttons go under the plate, where they can't get in the way of a stroke. */
+.frame :has(> button) { inset: calc(100% + 1rem) -7px auto auto }
+
+figcaption {
+  margin: 0.8rem 7rem 0;
+  font-size: 1.3rem;
+  font-style: italic;
+  line-height: 1.25;
+  text-align: center;
+  text-wrap: balance;
+}
 
 .plate {
   position: relative;
@@ -125,6 +135,7 @@ figcaption { margin-top: 0.8rem; font-size: 1.3rem; font-style: italic; line-hei
 @keyframes drift { from { translate: -0.8% } to { translate: 0.8% } }
 
 .report { grid-area: report }
+.report td { white-space: normal }
 .report details { max-width: 26rem; margin-top: 1.5rem }
 .company-rules { grid-area: rules }
 .company-rules p { margin: 0 0 0.6rem; color: var(--faded-ink); font-size: 0.95rem; line-height: 1.3 }
@@ -145,7 +156,7 @@ h2 {
   h1 small { display: inline; font-size: 1rem }
   .tools { grid-auto-flow: column; grid-auto-columns: 1fr }
   .tools button { flex-direction: column; gap: 0.1rem; height: auto; padding: 0.4rem 0; font-size: 0.9rem }
-  figcaption { font-size: 1.05rem }
+  figcaption { margin-left: 0; font-size: 1rem; text-align: left }
   .hint { min-height: 2lh; align-content: center; margin: 0.3rem 0 }
   .actions { grid-template-columns: 1fr 1fr; margin-top: 0.75rem }
 }

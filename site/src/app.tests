@@ -194,3 +194,22 @@ test "a ride shows nothing beyond the plate, and Show all ends it" {
   wait(100ms)
   expect tab.bounding_box(surface()) == whole and tab.is_visible("Ride along")
 }
+
+test "a double click zooms with the Look tool, but not with a brush" {
+  tab = open_tab("/")
+  whole = tab.bounding_box(surface())
+  tab.click("River")
+  tab.double_click(surface())
+  expect tab.bounding_box(surface()) == whole
+  tab.click("Look")
+  tab.double_click(surface())
+  expect tab.bounding_box(surface()).width > whole.width
+}
+
+test "the page fits a phone, either way up" {
+  tab = open_tab("/")
+  for (width, height) in [(360, 740), (740, 360)] {
+    tab.resize(width, height)
+    expect not tab.overflows_horizontally(css("html"))
+  }
+}

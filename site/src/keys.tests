@@ -37,3 +37,14 @@ test "a stroke by the keyboard is dropped when the focus leaves the plate" {
   tab.focus("Ground")
   expect tab.count(css(".pencil")) == 0
 }
+
+test "the mouse takes over from a stroke that Space began" {
+  tab = open_blank_plate()
+  tab.press("t")
+  tab.press_in(surface(), "space")
+  move_to(tab, (40, 16))
+  tab.pointer_down()
+  move_to(tab, (89, 16))
+  tab.pointer_up()
+  expect tab.texts(css("figcaption")) == ["50 meters of tramway, with 1 embankment"]
+}

@@ -17,8 +17,7 @@ pub view Report() {
     data_table.column("notes", "Notes", sortable: false),
   ]
   live entries = figures.entries(studio.plan)
-  live table =
-    data_table.table(@entries, entry => "{entry.line}-{entry.start}", @columns, is_paged: false)
+  live table = data_table.table(@entries, entry => "{entry.line}-{entry.start}", @columns)
 
   <section class="company-rules">
     <h2>"Company rules"</h2>
@@ -35,8 +34,8 @@ pub view Report() {
       table={@table}
       label="Stretches of track"
       empty="Nothing is built yet. Draw a track across the plate."
-      style.max-height="32rem"
     />
+    if @table.page_count > 1 { <data_table.Footer table={@table}/> }
     <details>
       <summary>"Drawing with the keyboard"</summary>
       <p>"Tab to the plate. The arrow keys move the brush, and Space lowers or lifts it."</p>

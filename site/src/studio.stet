@@ -21,9 +21,8 @@ var history = History<Scene>.new(max_steps: 200)
 
 // After a change in another tab, Undo here would wipe out that tab's work.
 live saved = storage.slot("scene", Preset.gorge.scene(), on.outside_change: @history.clear())
-live finished = @saved.value
+pub live finished = @saved.value
 
-pub live is_sample = @finished.is_sample
 pub live can_undo = @history.can_undo()
 pub live can_redo = @history.can_redo()
 

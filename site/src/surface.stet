@@ -57,6 +57,7 @@ fn press(event: PointerEvent) {
 
   // The zooming frame would otherwise take this as the start of a drag.
   event.stop_propagation()
+  lose(keyboard)
   studio.begin_stroke(event.id, spot_under(event))
 }
 

@@ -26,9 +26,9 @@ fn hint(brush: Brush?) -> Str {
   match chosen {
     :ground => "Drag a skyline across the plate. Make the valley deep."
     :river => "Drag from bank to bank. A wide river will need iron."
-    :track if studio.plan.lines.is_empty() =>
+    :track if studio.finished.tracks.is_empty() =>
       "Drag a line across the sky, and the arches will follow."
-    :track if studio.is_sample =>
+    :track if studio.finished.is_sample =>
       "Drag a line across the sky. It will be built in place of this sample."
     :track => "Drag another line. Where one passes over another, it will need iron."
     :eraser => "Touch a track or a river to take it away."
