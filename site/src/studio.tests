@@ -37,3 +37,23 @@ test "drawing goes on when the browser's storage is full" {
   tab.click("The estuary")
   expect caption(tab).contains("1 iron girder")
 }
+
+test "a print has the stones and the caption that the page shows" {
+  tab = open_tab("/")
+  tab.click("New plate")
+  tab.click("Rival companies")
+  tab.click("Save a print")
+  expect tab.downloads().map(file => file.name) == ["viaduct.svg"]
+  printed = tab.downloads()[0].text()
+  expect printed.contains(caption(tab))
+  for ink in ["keystone", "girder", "bore", "water"] {
+    expect printed.contains(tab.attribute(css(".ink-{ink}"), "d") else panic("a layer has a path"))
+  }
+}
+
+test "clicking at random breaks nothing" {
+  set_time_limit(120s)
+  tab = open_tab("/")
+  tab.set_frame_rate(2)
+  tab.run_random_steps(60)
+}

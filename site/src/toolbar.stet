@@ -1,7 +1,9 @@
 // The tools, and the buttons that act on the whole plate.
+import browser
 import icons { Icon }
 import widgets/menus
 import ./traffic
+import ./engraving/print { print }
 import ./rules/presets { Preset }
 import ./rules/scene { Brush }
 import ./studio
@@ -64,5 +66,12 @@ pub view Actions() {
         <menus.MenuItem on.click={studio.open(preset)}>{preset.title}</menus.MenuItem>
       }
     </menus.Menu>
+    <button class="ghost" on.click={save_print()}>
+      <Icon name={icons.download}/>"Save a print"
+    </button>
   </div>
+}
+
+fn save_print() {
+  Files.download(File([print(studio.plan, traffic.seconds)], "viaduct.svg"))
 }
