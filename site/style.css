@@ -11,13 +11,17 @@
   --ink: #2e261e;
   --faded-ink: #675a47;
   --rule: #b9aa8a;
+}
+
+/* The page is paper by night too, so Stet's parts are given its colors. */
+.studio.light {
   --background: #f3ead5;
   --foreground: #2e261e;
   --card: #faf4e4;
   --popover: #faf4e4;
-  --secondary: #ebe0c6;
-  --accent: #ebe0c6;
-  --muted: #ebe0c6;
+  --secondary: #ede3cb;
+  --accent: #ede3cb;
+  --muted: #ede3cb;
   --muted-foreground: #675a47;
   --border: #d3c5a5;
 }

@@ -89,7 +89,8 @@ pub fn steam(line: Line, seconds: F64) -> List<Puff> {
 // Mist lies where a line first comes into the open. A line that's all tunnel has none.
 pub fn mist(line: Line) -> List<Layer> {
   open = line.stretches.filter(stretch => stretch.work is not :tunnel)
-  (some(first), some(last)) = (open.first(), open.last()) else return []
+  first = open.first() else return []
+  last = open[open.size - 1]
   x = F64(if climbs_rightward(line.track) { first.from + 5 } else { last.to - 5 })
   reach = min(21.0, 7.0 + F64(last.to - first.from) / 10.0)
   cloud((x, rail_at(line.track, x) - 2.5), reach, 5.0 + reach / 3.0, 5)
