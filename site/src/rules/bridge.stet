@@ -27,6 +27,9 @@ pub fn Bay.arches(self) -> List<Arch> {
 pub spec fn Bridge.is_sound(self, site: Site, from: Int, to: Int) -> Bool {
   every column in from..to { @bays.count(bay => bay.from <= column < bay.to) == 1 }
     and every bay in @bays { from <= bay.from < bay.to <= to }
+    and every end in [from, to] {
+      not site.track.stops_at(end) or @piers.has(end) or @balloons.has(end)
+    }
     and every post in @piers { site.is_safe_footing(post) }
     and every bay in @bays { bay.is_sound(site) and (bay.to == to or @piers.has(bay.to)) }
 }
@@ -49,6 +52,7 @@ pub fn Bridge.new(site: Site, from: Post, to: Post) -> Bridge {
   ends: List<Int> = [from, to]
   var bays = List<Bay>(), piers = ends.filter(end => support(site, end) == :pier)
   for i in 1..posts.size {
+    invariant every end in ends { support(site, end) != :pier or piers.has(end) }
     invariant every post in piers { site.is_safe_footing(post) }
     invariant every bay in bays {
       from <= bay.from < bay.to <= posts[i - 1] and bay.is_sound(site)
