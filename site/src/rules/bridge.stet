@@ -74,8 +74,8 @@ fn Bay.new(site: Site, from: Post, to: Post, datum: Int) -> Bay {
   claim result.from == from and result.to == to and result.is_sound(site)
 
   room = Clearance.between(site, from, to)
-  hangs = support(site, from) == :balloon or support(site, to) == :balloon
-  if hangs or not room.suits_stone(to - from) { return Bay { from, to, form: :girder } }
+  is_firm = support(site, from).bears_stone and support(site, to).bears_stone
+  if not is_firm or not room.suits_stone(to - from) { return Bay { from, to, form: :girder } }
 
   top = Arch(clear_width(to - from, cover), room.crown, room.floor)
   floor = max(room.floor, site.valley.ground[from..to].max() else 0)

@@ -41,3 +41,10 @@ test "a loose end stands on a pier, or hangs from a balloon over water" {
   bridge = Bridge(site, 50, 105)
   expect bridge.piers.has(50) and bridge.balloons == [105] and girders(bridge) == [(97, 105)]
 }
+
+test "no arch is left dangling at the edge of the picture" {
+  var site = over_plain(level_track(0, 240, 60))
+  site.valley.flood(230, 239)
+  bridge = Bridge(site, 0, 240)
+  expect bridge.piers.has(0) and bridge.balloons.is_empty() and girders(bridge) == [(227, 240)]
+}

@@ -66,7 +66,7 @@ test "after any scribbles, no pier is wet or in a tram's way" (
   plan = scene.plan()
   for line in plan.lines {
     for post in line.bridges().flat_map(bridge => bridge.piers) {
-      expect not plan.valley.wet[post - 1] and not plan.valley.wet[post]
+      expect not plan.valley.wet[max(0, post - 1)..min(columns, post + 1)].has(true)
       for other in scene.tracks.filter(track => track.crosses(post)) {
         is_above = other.rail(post) >= line.track.rail(post)
         expect is_above or other.rail(post) + headroom <= plan.valley.ground[post]

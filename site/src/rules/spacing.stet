@@ -8,14 +8,20 @@ import ./clearance { Clearance }
 import ./grid { Column, Post, meter }
 import ./site { Site }
 
-// What holds up one end of a span.
-pub type Support = land | pier | balloon
+// What holds up one end of a span. `beyond` is something outside the picture.
+pub table Support | bears_stone: Bool {
+  land            | true
+  pier            | true
+  balloon         | false
+  beyond          | false
+}
 
-// The land takes the weight where the track goes on, or leaves the picture. An end that's drawn in
-// mid-air gets a pier, and if none can stand there, it hangs from a balloon.
+// The land takes the weight where the track goes on. An end that's drawn in mid-air gets a pier,
+// and if none can stand there, it hangs from a balloon or reaches out of the picture.
 pub fn support(site: Site, post: Post) -> Support {
-  if not site.track.stops_at(post) { return :land }
-  if site.can_stand(post) { :pier } else { :balloon }
+  if site.track.from < post < site.track.to() { return :land }
+  if site.can_stand(post) { return :pier }
+  if site.track.stops_at(post) { :balloon } else { :beyond }
 }
 
 // The cheapest way from some post to the end of the span. Its first bay ends at `next`.
@@ -44,7 +50,7 @@ fn cheapest_routes(site: Site, from: Post, to: Post) -> List<Route> {
   claim every post in from..to { is_step(site, post, result[post].next, to) }
 
   is_firm = List.filled_by(to, post => post >= from and site.can_stand(post))
-  hangs = List.filled_by(to + 1, post => support(site, post) == :balloon)
+  bears_stone = List.filled_by(to + 1, post => support(site, post).bears_stone)
   var routes = List.filled(to + 1, Route { cost: 0, next: to })
   for post in reverse from..to {
     var best = Route { cost: Int.max_value(), next: to }, room = Clearance {}
@@ -53,7 +59,7 @@ fn cheapest_routes(site: Site, from: Post, to: Post) -> List<Route> {
       if width <= widest_arch { room.include(site, next - 1) }
       if next < to and not is_firm[next] { continue }
 
-      is_stone = room.suits_stone(width) and not hangs[post] and not hangs[next]
+      is_stone = room.suits_stone(width) and bears_stone[post] and bears_stone[next]
       onward = if next < to { pier_cost(site, next) + routes[next].cost } else { 0 }
       cost = bay_cost(width, is_stone) + onward
       if cost < best.cost { best = Route { cost, next } }
