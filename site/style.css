@@ -139,6 +139,7 @@ figcaption {
 @keyframes drift { from { translate: -0.8% } to { translate: 0.8% } }
 
 .report { grid-area: report }
+.report :is(div, table, thead, tr, th, td) { background-color: transparent }
 .report td { white-space: normal }
 .report details { max-width: 26rem; margin-top: 1.5rem }
 .company-rules { grid-area: rules }
