@@ -1,6 +1,5 @@
 // A track with all the works that carry it. This is what the page draws.
 import ./bridge { Bridge }
-import ./grid { meter }
 import ./runs { Run }
 import ./site { Kind, Site }
 import ./track { Track }
@@ -11,23 +10,32 @@ pub data Stretch { from: Int, to: Int, work: Work }
 
 pub data Line { track: Track, stretches: List<Stretch> }
 
-// Every meter of the track is in exactly one stretch, and each stretch suits its place.
+// Every meter of the track is in exactly one stretch, and each stretch suits its place. They go
+// from left to right, and neighbors differ in kind, so a span ends only at the land or with its
+// track.
 pub spec fn Line.is_sound(self, site: Site) -> Bool {
   @track == site.track
     and every column in @track.from..@track.to() {
       @stretches.count(stretch => stretch.from <= column < stretch.to) == 1
     }
     and every stretch in @stretches { stretch.is_sound(site) }
+    and every i in 1..@stretches.size {
+      (left, right) = (@stretches[i - 1], @stretches[i])
+      left.to == right.from and left.work.kind() != right.work.kind()
+    }
 }
 
 spec fn Stretch.is_sound(self, site: Site) -> Bool {
-  site.track.from <= @from < @to <= site.track.to()
-    and every column in @from..@to {
-      drop = site.track.rail(column) - site.valley.ground[column]
-      (@work is :tunnel) == (drop < 0)
-        and (@work is :embankment) == (0 <= drop <= 4 * meter and site.is_harmless(column, -1))
-    }
+  site.is_stretch(Run { from: @from, to: @to, kind: @work.kind() })
     and if @work is :span(bridge) { bridge.is_sound(site, @from, @to) }
+}
+
+spec fn Work.kind(self) -> Kind {
+  match self {
+    :tunnel => :tunnel
+    :embankment => :embankment
+    :span(_) => :span
+  }
 }
 
 pub fn Line.new(site: Site) -> Line {
@@ -37,9 +45,9 @@ pub fn Line.new(site: Site) -> Line {
 }
 
 fn Stretch.new(site: Site, run: Run<Kind>) -> Stretch {
-  proved require site.track.from <= run.from < run.to <= site.track.to()
-  proved require every column in run.from..run.to { site.kind(column) == run.kind }
-  claim result.from == run.from and result.to == run.to and result.is_sound(site)
+  proved require site.is_stretch(run)
+  claim result.from == run.from and result.to == run.to and result.work.kind() == run.kind
+  claim result.is_sound(site)
 
   work: Work = match run.kind {
     :tunnel => :tunnel

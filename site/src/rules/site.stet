@@ -1,6 +1,6 @@
 // What a surveyor finds along one track: the ground, the water and the other tracks.
 import ./grid { Column, Height, Post, columns, meter }
-import ./runs { Run, runs }
+import ./runs { Run, are_in_order, runs }
 import ./track { Track, headroom }
 import ./valley { Valley }
 
@@ -61,9 +61,15 @@ pub fn Site.can_stand(self, post: Post) -> Bool {
   true
 }
 
+// The kind of work that the rules ask for in a column.
+pub spec fn Site.calls_for(self, column: Int) -> Kind {
+  height = @track.rail(column) - @valley.ground[column]
+  if height < 0 { return :tunnel }
+  if height <= 4 * meter and @is_harmless(column, -1) { :embankment } else { :span }
+}
+
 pub fn Site.kind(self, column: Column) -> Kind {
-  claim (result == :tunnel) == (@track.rail(column) < @valley.ground[column])
-  claim if result == :embankment { @is_harmless(column, -1) and @drop(column) <= 4 * meter }
+  claim result == @calls_for(column)
 
   drop = @drop(column)
   if drop < 0 { return :tunnel }
@@ -76,11 +82,17 @@ pub fn Site.stretches(self) -> List<Run<Kind>> {
     result.count(run => run.from <= column < run.to) == 1
   }
 
-  claim every run in result { @track.from <= run.from < run.to <= @track.to() }
-  claim every run in result {
-    every column in run.from..run.to { @kind(column) == run.kind }
-  }
+  claim every run in result { @is_stretch(run) }
+  claim are_in_order(result)
 
   kinds = List.filled_by(@track.rails.size, at => @kind(@track.from + at))
   runs(kinds, start: @track.from)
+}
+
+// A stretch is all of one kind, and goes on for as long as that kind does.
+pub spec fn Site.is_stretch(self, run: Run<Kind>) -> Bool {
+  @track.from <= run.from < run.to <= @track.to()
+    and every column in run.from..run.to { @calls_for(column) == run.kind }
+    and (run.from == @track.from or @calls_for(run.from - 1) != run.kind)
+    and (run.to == @track.to() or @calls_for(run.to) != run.kind)
 }
