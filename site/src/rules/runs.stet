@@ -5,13 +5,14 @@ pub data Run<T> { from: Int, to: Int, kind: T }
 pub fn runs<T: Equal + Copy>(kinds: [T], start: Size = 0) -> List<Run<T>> {
   claim every run in result { is_run_of(run, kinds, start) }
   claim every at in start..start + kinds.size { result.count(run => run.from <= at < run.to) == 1 }
-  claim are_in_order(result)
+  claim are_in_order(result) and are_apart(result)
 
   var found = List<Run<T>>(), from = 0
   while from < kinds.size {
     invariant every run in found { is_run_of(run, kinds, start) and run.to <= start + from }
     invariant every at in start..start + from { found.count(run => run.from <= at < run.to) == 1 }
     invariant are_in_order(found) and if found.last() is some(last) { last.to == start + from }
+    invariant are_apart(found)
     invariant if 0 < from < kinds.size { kinds[from - 1] != kinds[from] }
 
     var to = from + 1
@@ -33,6 +34,12 @@ spec fn is_run_of<T: Equal + Copy>(run: Run<T>, kinds: [T], start: Int) -> Bool 
 
 pub spec fn are_in_order<T>(found: [Run<T>]) -> Bool {
   every i in 1..found.size { found[i - 1].to == found[i].from }
+}
+
+pub spec fn are_apart<T>(found: [Run<T>]) -> Bool {
+  every later in 0..found.size {
+    every earlier in 0..later { found[earlier].to <= found[later].from }
+  }
 }
 
 expect runs(List<Bool>()).is_empty()

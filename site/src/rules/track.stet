@@ -21,6 +21,20 @@ pub fn Track.stops_at(self, post: Int) -> Bool {
 // Past either end, this is the height of that end.
 pub fn Track.rail(self, column: Int) -> Height { @rails[column.clamp(@from, @to() - 1) - @from] }
 
+// Every rule finds the rails through these functions, and so would share a mistake in them.
+pub proof fn rails_are_found(track: Track, column: Int) {
+  claim track.to() - track.from == track.rails.size
+  claim track.crosses(column) == (0 <= column - track.from < track.rails.size)
+  claim every at, height in track.rails { track.rail(track.from + at) == height }
+  claim if column < track.from { track.rail(column) == track.rails.first() }
+  claim if column >= track.to() { track.rail(column) == track.rails.last() }
+  claim every post in 1..columns {
+    track.stops_at(post) == (track.crosses(post - 1) != track.crosses(post))
+  }
+
+  claim not track.stops_at(0) and not track.stops_at(columns)
+}
+
 test "a track's heights are found by the valley's columns" {
   track = Track { from: 5, rails: [100, 110, 120] }
   expect [4, 5, 6, 7, 8].map(column => track.rail(column)) == [100, 100, 110, 120, 120]

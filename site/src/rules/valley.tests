@@ -19,6 +19,12 @@ test "a river on a hillside lies just under its lower bank, and cuts back the hi
   expect ground[21..27] == [1500, 1620, 1820, 2100, 2250, 2300]
 }
 
+test "a river at the edge of the picture takes the last column for its bank" {
+  var valley = hillside()
+  valley.flood(0, each(9, columns - 1))
+  expect valley.eroded().ground[0..10].all(height => height == 950)
+}
+
 test "water is level, and never above a bank" (reaches: List<(Column, u8)>) {
   var valley = hillside()
   for (first, width) in reaches { valley.flood(first, nearest_column(first + width % 20)) }
