@@ -1,7 +1,7 @@
 // The piers, arches and girders that carry one span.
 import ./arch { Arch, clear_width, cover, lower_tiers }
 import ./clearance { Clearance }
-import ./grid { Post }
+import ./grid { Post, columns }
 import ./site { Site }
 import ./spacing { choose_posts, support }
 
@@ -25,13 +25,47 @@ pub fn Bay.arches(self) -> List<Arch> {
 
 // All that the brief asks of a bridge from one post to another.
 pub spec fn Bridge.is_sound(self, site: Site, from: Int, to: Int) -> Bool {
-  every column in from..to { @bays.count(bay => bay.from <= column < bay.to) == 1 }
-    and every bay in @bays { from <= bay.from < bay.to <= to }
-    and every end in [from, to] {
-      not site.track.stops_at(end) or @piers.has(end) or @balloons.has(end)
+  0 <= from < to <= columns
+    and divide(@bays, from, to)
+    and every bay in @bays { bay.is_sound(site) }
+    and @has_its_piers(site, from, to)
+    and @has_its_balloons(site, from, to)
+}
+
+// Every meter is in exactly one bay, and they go from left to right.
+spec fn divide(bays: [Bay], from: Int, to: Int) -> Bool {
+  every column in from..to { bays.count(bay => bay.from <= column < bay.to) == 1 }
+    and every bay in bays { from <= bay.from < bay.to <= to }
+    and every i in 1..bays.size { bays[i - 1].to == bays[i].from }
+}
+
+// One pier stands wherever two bays meet, and one at an end of the track if it's safe there. There
+// are no others.
+spec fn Bridge.has_its_piers(self, site: Site, from: Int, to: Int) -> Bool {
+  every post in @piers { from <= post <= to and site.is_safe_footing(post) }
+    and are_distinct(@piers)
+    and every bay in @bays { bay.to == to or @piers.has(bay.to) }
+    and every bay in @bays {
+      every post in @piers { post <= bay.from or bay.to <= post }
     }
-    and every post in @piers { site.is_safe_footing(post) }
-    and every bay in @bays { bay.is_sound(site) and (bay.to == to or @piers.has(bay.to)) }
+    and every end in [from, to] {
+      @piers.has(end) == (not site.track.runs_past(end) and site.is_safe_footing(end))
+    }
+}
+
+// One balloon holds each end that stops in mid-air where no pier can stand. There are no others.
+spec fn Bridge.has_its_balloons(self, site: Site, from: Int, to: Int) -> Bool {
+  every post in @balloons { post == from or post == to }
+    and are_distinct(@balloons)
+    and every end in [from, to] {
+      @balloons.has(end) == (site.track.stops_at(end) and not site.is_safe_footing(end))
+    }
+}
+
+spec fn are_distinct(posts: [Int]) -> Bool {
+  every later in 0..posts.size {
+    every earlier in 0..later { posts[earlier] != posts[later] }
+  }
 }
 
 // Stone crosses 25 m at most, and every tier of it stays out of the water and off other tracks.
@@ -52,15 +86,16 @@ pub fn Bridge.new(site: Site, from: Post, to: Post) -> Bridge {
   ends: List<Int> = [from, to]
   var bays = List<Bay>(), piers = ends.filter(end => support(site, end) == :pier)
   for i in 1..posts.size {
-    invariant every end in ends { support(site, end) != :pier or piers.has(end) }
-    invariant every post in piers { site.is_safe_footing(post) }
-    invariant every bay in bays {
-      from <= bay.from < bay.to <= posts[i - 1] and bay.is_sound(site)
+    invariant divide(bays, from, posts[i - 1]) and every bay in bays { bay.is_sound(site) }
+    invariant bays.size == i - 1 and if i > 1 { bays[i - 2].to == posts[i - 1] }
+    invariant every end in ends { piers.has(end) == (support(site, end) == :pier) }
+    invariant are_distinct(piers) and every post in piers {
+      site.is_safe_footing(post) and (from <= post <= posts[i - 1] or post == to)
     }
 
     invariant every bay in bays { bay.to == to or piers.has(bay.to) }
-    invariant every column in from..posts[i - 1] {
-      bays.count(bay => bay.from <= column < bay.to) == 1
+    invariant every bay in bays {
+      every post in piers { post <= bay.from or bay.to <= post }
     }
 
     bays.push(Bay(site, posts[i - 1], posts[i], datum))

@@ -18,6 +18,9 @@ pub fn Track.stops_at(self, post: Int) -> Bool {
   (post == @from or post == @to()) and 0 < post < columns
 }
 
+// Whether there are rails on both sides of this post.
+pub spec fn Track.runs_past(self, post: Int) -> Bool { @crosses(post - 1) and @crosses(post) }
+
 // Past either end, this is the height of that end.
 pub fn Track.rail(self, column: Int) -> Height { @rails[column.clamp(@from, @to() - 1) - @from] }
 
