@@ -1,6 +1,6 @@
 // The piers, arches and girders that carry one span.
 import ./arch { Arch, clear_width, cover, lower_tiers }
-import ./clearance { Clearance }
+import ./clearance { Clearance, would_stone_do }
 import ./grid { Post, columns }
 import ./site { Site }
 import ./spacing { choose_posts, support }
@@ -30,6 +30,7 @@ pub spec fn Bridge.is_sound(self, site: Site, from: Int, to: Int) -> Bool {
     and every bay in @bays { bay.is_sound(site) }
     and @has_its_piers(site, from, to)
     and @has_its_balloons(site, from, to)
+    and @bears_its_stone(site, from, to)
 }
 
 // Every meter is in exactly one bay, and they go from left to right.
@@ -68,12 +69,23 @@ spec fn are_distinct(posts: [Int]) -> Bool {
   }
 }
 
-// Stone crosses 25 m at most, and every tier of it stays out of the water and off other tracks.
+// A bay is iron only if stone wouldn't do. Stone crosses 25 m at most, and every tier of it stays
+// out of the water and off other tracks.
 spec fn Bay.is_sound(self, site: Site) -> Bool {
-  :stone(top, tiers) = @form else return true
-  @to - @from <= 25 and every column in @from..@to {
+  :stone(top, tiers) = @form else return not would_stone_do(site, @from, @to)
+  would_stone_do(site, @from, @to) and @to - @from <= 25 and every column in @from..@to {
     site.is_harmless(column, top.crown - top.rise)
       and every arch in tiers { site.is_harmless(column, arch.crown - arch.rise) }
+  }
+}
+
+// Stone rests on a pier or on the land at both ends, and never hangs from a balloon.
+spec fn Bridge.bears_its_stone(self, site: Site, from: Int, to: Int) -> Bool {
+  every bay in @bays {
+    bay.form is :girder or every post in [bay.from, bay.to] {
+      is_land = (post == from or post == to) and site.track.runs_past(post)
+      (is_land or @piers.has(post)) and not @balloons.has(post)
+    }
   }
 }
 

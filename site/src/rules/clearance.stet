@@ -1,15 +1,61 @@
 // The room for an arch in a bay: how high its crown may be, and what it has to stay above.
 import ./arch { clear_width, cover, widest_arch }
-import ./grid { Column, Post, sky_height }
+import ./grid { Column, Post, columns, sky_height }
 import ./site { Site }
 
 pub data Clearance { crown: Int = sky_height, floor: Int = 0 }
 
+// Stone will do for a bay of up to 25 m, if both ends can bear it, and there's room for an arch
+// that rises a quarter of its opening.
+pub spec fn would_stone_do(site: Site, from: Int, to: Int) -> Bool {
+  0 <= from < to <= min(columns, from + 25)
+    and (site.track.runs_past(from) or site.is_safe_footing(from))
+    and (site.track.runs_past(to) or site.is_safe_footing(to))
+    and 4 * (highest_crown(site, from, to) - lowest_springing(site, from, to)) >= opening(to - from)
+}
+
+// Each pier takes 1.3 m of a bay at the top, but they leave at least half of it open.
+pub spec fn opening(width: Int) -> Int { max(100 * width - 260, 50 * width) }
+
+// This is 1.9 m under the lowest of the rails between two posts.
+pub spec fn highest_crown(site: Site, from: Int, to: Int) -> Int {
+  require 0 <= from <= to <= columns
+  claim every column in from..to { result <= site.track.rail(column) - 190 }
+  claim from == to or any column in from..to { result == site.track.rail(column) - 190 }
+  claim -190 <= result <= sky_height
+
+  if from == to { return sky_height }
+  min(highest_crown(site, from, to - 1), site.track.rail(to - 1) - 190)
+}
+
+// The lowest that stone may come between two posts, without touching water or a tram's way.
+pub spec fn lowest_springing(site: Site, from: Int, to: Int) -> Int {
+  require 0 <= from <= to <= columns
+  claim every column in from..to { site.is_harmless(column, result) }
+  claim result == 0 or any column in from..to { not site.is_harmless(column, result - 1) }
+  claim 0 <= result <= sky_height + 600
+
+  if from == to { return 0 }
+  max(lowest_springing(site, from, to - 1), site.obstacle(to - 1) else 0)
+}
+
+pub spec fn Clearance.is_between(self, site: Site, from: Int, to: Int) -> Bool {
+  0 <= from <= to <= columns
+    and @crown == highest_crown(site, from, to)
+    and @floor == lowest_springing(site, from, to)
+}
+
 pub fn Clearance.between(site: Site, from: Post, to: Post) -> Clearance {
   claim every column in from..to { site.is_harmless(column, result.floor) }
+  claim if from <= to { result.is_between(site, from, to) }
 
   var room = Clearance {}
-  for column in from..to { room.include(site, column) }
+  for column in from..to {
+    invariant room.is_between(site, from, column)
+
+    room.include(site, column)
+  }
+
   room
 }
 

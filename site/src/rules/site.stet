@@ -1,5 +1,5 @@
 // What a surveyor finds along one track: the ground, the water and the other tracks.
-import ./grid { Column, Height, Post, columns, meter }
+import ./grid { Column, Height, Post, columns, meter, sky_height }
 import ./runs { Run, are_in_order, runs }
 import ./track { Track, headroom }
 import ./valley { Valley }
@@ -24,6 +24,9 @@ pub fn Site.drop(self, column: Column) -> Int { @track.rail(column) - @ground(co
 pub fn Site.obstacle(self, column: Column) -> Int? {
   claim @is_harmless(column, result else -1)
   claim (result is none) == @is_harmless(column, -1)
+  claim if result is some(least) {
+    0 <= least <= sky_height + 600 and not @is_harmless(column, least - 1)
+  }
 
   var top: Int? = if @valley.wet[column] { @ground(column) } else { none }
   for other in @network {
