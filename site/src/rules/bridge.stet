@@ -1,7 +1,7 @@
 // The piers, arches and girders that carry one span.
-import ./arch { Arch, clear_width, cover, lower_tiers }
-import ./clearance { Clearance, would_stone_do }
-import ./grid { Post, columns }
+import ./arch { Arch, are_stacked, clear_width, cover, lower_tiers, widest_opening }
+import ./clearance { Clearance, highest_crown, would_stone_do }
+import ./grid { Post, columns, meter }
 import ./site { Site }
 import ./spacing { choose_posts, support }
 
@@ -69,13 +69,38 @@ spec fn are_distinct(posts: [Int]) -> Bool {
   }
 }
 
-// A bay is iron only if stone wouldn't do. Stone crosses 25 m at most, and every tier of it stays
-// out of the water and off other tracks.
+// A bay is iron only if stone wouldn't do. Otherwise its top arch is as high and as wide as it can
+// be.
 spec fn Bay.is_sound(self, site: Site) -> Bool {
   :stone(top, tiers) = @form else return not would_stone_do(site, @from, @to)
-  would_stone_do(site, @from, @to) and @to - @from <= 25 and every column in @from..@to {
-    site.is_harmless(column, top.crown - top.rise)
-      and every arch in tiers { site.is_harmless(column, arch.crown - arch.rise) }
+  would_stone_do(site, @from, @to)
+    and top.crown == highest_crown(site, @from, @to)
+    and top.opening == widest_opening(@to - @from)
+    and @has_room_for(top, site)
+    and every arch in tiers {
+      @has_room_for(arch, site) and @is_clear_down_to(arch.crown - arch.rise, site)
+    }
+    and are_stacked(tiers, top.crown)
+    // There's a second tier by 47 m of clear height, and another for each 20 m after that.
+    and not @is_clear_down_to(top.crown - 47 * meter - tiers.size * 20 * meter, site)
+}
+
+// The arch is between the piers and under the rails, and stays out of the water and off other
+// tracks.
+spec fn Bay.has_room_for(self, arch: Arch, site: Site) -> Bool {
+  require 0 <= @from <= @to <= columns
+
+  arch.fits(@to - @from) and every column in @from..@to {
+    arch.crown <= site.track.rail(column) - 190 and site.is_harmless(column, arch.crown - arch.rise)
+  }
+}
+
+// Whether there's no ground, water or lower tram between the rails and this height.
+spec fn Bay.is_clear_down_to(self, height: Int, site: Site) -> Bool {
+  require 0 <= @from <= @to <= columns
+
+  every column in @from..@to {
+    site.valley.ground[column] <= height and site.is_harmless(column, height)
   }
 }
 

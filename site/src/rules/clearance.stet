@@ -1,5 +1,5 @@
 // The room for an arch in a bay: how high its crown may be, and what it has to stay above.
-import ./arch { clear_width, cover, widest_arch }
+import ./arch { clear_width, cover, widest_arch, widest_opening }
 import ./grid { Column, Post, columns, sky_height }
 import ./site { Site }
 
@@ -11,11 +11,9 @@ pub spec fn would_stone_do(site: Site, from: Int, to: Int) -> Bool {
   0 <= from < to <= min(columns, from + 25)
     and (site.track.runs_past(from) or site.is_safe_footing(from))
     and (site.track.runs_past(to) or site.is_safe_footing(to))
-    and 4 * (highest_crown(site, from, to) - lowest_springing(site, from, to)) >= opening(to - from)
+    and 4 * (highest_crown(site, from, to) - lowest_springing(site, from, to))
+      >= widest_opening(to - from)
 }
-
-// Each pier takes 1.3 m of a bay at the top, but they leave at least half of it open.
-pub spec fn opening(width: Int) -> Int { max(100 * width - 260, 50 * width) }
 
 // This is 1.9 m under the lowest of the rails between two posts.
 pub spec fn highest_crown(site: Site, from: Int, to: Int) -> Int {
