@@ -1,5 +1,6 @@
 // Small sites for the other tests to build on. Heights here are in meters.
-import ./grid { Column, meter, nearest_height }
+import random
+import ./grid { Column, Height, columns, meter, nearest_column, nearest_height }
 import ./site { Site }
 import ./track { Track }
 import ./valley { Valley }
@@ -11,4 +12,36 @@ pub fn level_track(from: Column, to: Int, height: Int) -> Track {
 // A track over a plain that's 10 m high.
 pub fn over_plain(track: Track) -> Site {
   Site { valley: Valley.flat(10 * meter), track, network: [track] }
+}
+
+// A sloping track over crags, with up to three rivers and three other tracks.
+pub fn rough_site(seed: Int) -> Site {
+  var rng = random.new(seed)
+  var valley = Valley { ..Valley.flat(0), ground: wandering(edit rng, columns, 50, 2 * meter) }
+  for _ in 0..rng.below(4) {
+    first = nearest_column(rng.below(columns + 10) - 10)
+    valley.flood(first, nearest_column(first + 4 + rng.below(28)))
+  }
+
+  var network: List<Track> = [any_track(edit rng, columns, 130)]
+  for _ in 0..rng.below(4) { network.push(any_track(edit rng, 30, 70)) }
+  Site { valley: valley.eroded(), track: network[0], network }
+}
+
+fn any_track(edit rng: random.Rng, longest: Int, highest: Int) -> Track {
+  length = 10 + rng.below(longest - 9)
+  from = (rng.below(columns - length + 40) - 20).clamp(0, columns - length)
+  Track { from, rails: wandering(edit rng, length, highest, meter / 2) }
+}
+
+// Heights that start under `highest`, and change their slope every ten columns or so.
+fn wandering(edit rng: random.Rng, length: Int, highest: Int, steepest: Int) -> List<Height> {
+  var heights = List<Height>(), height = nearest_height(rng.below(highest * meter)), slope = 0
+  for _ in 0..length {
+    heights.push(height)
+    if rng.below(10) == 0 { slope = rng.below(2 * steepest + 1) - steepest }
+    height = nearest_height(height + slope)
+  }
+
+  heights
 }
