@@ -4,6 +4,7 @@ import ./clearance { Clearance, highest_crown, would_stone_do }
 import ./grid { Post, columns, meter }
 import ./site { Site }
 import ./spacing { choose_posts, support }
+import ./thrift { is_cheapest }
 
 pub type Form = stone(top: Arch, tiers: List<Arch>) | girder
 
@@ -31,6 +32,7 @@ pub spec fn Bridge.is_sound(self, site: Site, from: Int, to: Int) -> Bool {
     and @has_its_piers(site, from, to)
     and @has_its_balloons(site, from, to)
     and @bears_its_stone(site, from, to)
+    and is_cheapest(site, [from] + @bays.map(bay => bay.to), from, to)
 }
 
 // Every meter is in exactly one bay, and they go from left to right.
@@ -125,6 +127,7 @@ pub fn Bridge.new(site: Site, from: Post, to: Post) -> Bridge {
   for i in 1..posts.size {
     invariant divide(bays, from, posts[i - 1]) and every bay in bays { bay.is_sound(site) }
     invariant bays.size == i - 1 and if i > 1 { bays[i - 2].to == posts[i - 1] }
+    invariant every at, bay in bays { bay.to == posts[at + 1] }
     invariant every end in ends { piers.has(end) == (support(site, end) == :pier) }
     invariant are_distinct(piers) and every post in piers {
       site.is_safe_footing(post) and (from <= post <= posts[i - 1] or post == to)
@@ -139,6 +142,7 @@ pub fn Bridge.new(site: Site, from: Post, to: Post) -> Bridge {
     if i < posts.size - 1 { piers.push(posts[i]) }
   }
 
+  prove [from] + bays.map(bay => bay.to) == posts
   Bridge { bays, piers, balloons: ends.filter(end => support(site, end) == :balloon) }
 }
 

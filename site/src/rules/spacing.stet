@@ -4,9 +4,10 @@
 // many small arches, and a deep valley gets a few wide ones. Iron costs so much more than stone
 // that it's a last resort.
 import ./arch { widest_arch }
-import ./clearance { Clearance }
-import ./grid { Column, Post, meter }
+import ./clearance { Clearance, would_stone_do }
+import ./grid { Column, Post, columns, meter }
 import ./site { Site }
+import ./thrift { bay_price, is_cheapest, is_layout, pier_price, price }
 
 // What holds up one end of a span. `beyond` is something outside the picture.
 pub table Support | bears_stone: Bool {
@@ -30,15 +31,25 @@ data Route { cost: Int, next: Int }
 // The posts at which bays begin and end, from `from` to `to`.
 pub fn choose_posts(site: Site, from: Post, to: Post) -> List<Int> {
   require from < to
-  claim result.size >= 2 and result[0] == from and result[result.size - 1] == to
-  claim every i in 1..result.size { from <= result[i - 1] < result[i] <= to }
-  claim every i in 1..result.size - 1 { site.can_stand(result[i]) }
+  claim is_layout(site, result, from, to) and is_cheapest(site, result, from, to)
 
   routes = cheapest_routes(site, from, to)
   var posts: List<Int> = [from], post: Int = from
   while post < to {
+    invariant from <= post <= to and posts.last() == post
+    invariant routes[from].cost
+      == price(site, posts)
+        + if posts.size == 1 { routes[post].cost } else { onward(site, routes, post) }
+
+    proof price_of_one_more(site, posts, routes[post].next)
     post = routes[post].next
     posts.push(post)
+  }
+
+  prove every other: List<Int> {
+    if is_layout(site, other, from, to) { routes[from].cost <= price(site, other) }
+  } by {
+    no_layout_is_cheaper(site, routes, other, from, to)
   }
 
   posts
@@ -47,21 +58,33 @@ pub fn choose_posts(site: Site, from: Post, to: Post) -> List<Int> {
 // Works back from the far end, and gives the best route from each post.
 fn cheapest_routes(site: Site, from: Post, to: Post) -> List<Route> {
   claim result.size == to + 1
-  claim every post in from..to { is_step(site, post, result[post].next, to) }
+  claim every post in from..to { is_best(site, result, post) }
 
   is_firm = List.filled_by(to, post => post >= from and site.can_stand(post))
   bears_stone = List.filled_by(to + 1, post => support(site, post).bears_stone)
   var routes = List.filled(to + 1, Route { cost: 0, next: to })
   for post in reverse from..to {
+    invariant routes.size == to + 1 and every later in post..to { is_best(site, routes, later) }
+
     var best = Route { cost: Int.max_value(), next: to }, room = Clearance {}
-    for next in post + 1..=to {
+    for next in post + 1..to + 1 {
+      invariant room.is_between(site, post, min(next - 1, post + widest_arch))
+      invariant is_step(site, post, best.next, to)
+      invariant best.cost == cost_by(site, routes, post, best.next)
+        or (best.cost == Int.max_value() and best.next == to and next <= to)
+      invariant every tried in post + 1..next {
+        if is_step(site, post, tried, to) { best.cost <= cost_by(site, routes, post, tried) }
+      }
+
       width = next - post
       if width <= widest_arch { room.include(site, next - 1) }
       if next < to and not is_firm[next] { continue }
 
       is_stone = room.suits_stone(width) and bears_stone[post] and bears_stone[next]
-      onward = if next < to { pier_cost(site, next) + routes[next].cost } else { 0 }
-      cost = bay_cost(width, is_stone) + onward
+      prove is_stone == would_stone_do(site, post, next)
+      rest = if next < to { pier_cost(site, next) + routes[next].cost } else { 0 }
+      cost = bay_cost(width, is_stone) + rest
+      prove cost == cost_by(site, routes, post, next)
       if cost < best.cost { best = Route { cost, next } }
     }
 
@@ -71,12 +94,52 @@ fn cheapest_routes(site: Site, from: Post, to: Post) -> List<Route> {
   routes
 }
 
-spec fn is_step(site: Site, post: Int, next: Int, to: Int) -> Bool {
-  post < next <= to and (next == to or site.can_stand(next))
-}
-
 fn pier_cost(site: Site, post: Column) -> Int { 36 + 4 * site.drop(post) / meter }
 
 fn bay_cost(width: Int, is_stone: Bool) -> Int {
   width * width + if is_stone { 0 } else { 3000 + 200 * width }
+}
+
+// The route from this post costs what it says, and no other first bay would make it cheaper.
+spec fn is_best(site: Site, routes: [Route], post: Int) -> Bool {
+  to = routes.size - 1
+  0 <= post < to <= columns
+    and is_step(site, post, routes[post].next, to)
+    and routes[post].cost == cost_by(site, routes, post, routes[post].next)
+    and every next in post + 1..=to {
+      if is_step(site, post, next, to) { routes[post].cost <= cost_by(site, routes, post, next) }
+    }
+}
+
+spec fn is_step(site: Site, post: Int, next: Int, to: Int) -> Bool {
+  post < next <= to and (next == to or site.is_safe_footing(next))
+}
+
+spec fn cost_by(site: Site, routes: [Route], post: Int, next: Int) -> Int {
+  bay_price(site, post, next) + onward(site, routes, next)
+}
+
+// What's left to pay once a bay has reached this post.
+spec fn onward(site: Site, routes: [Route], post: Int) -> Int {
+  if 0 <= post < routes.size - 1 { pier_price(site, post) + routes[post].cost } else { 0 }
+}
+
+proof fn price_of_one_more(site: Site, posts: [Int], next: Int) {
+  require posts.size >= 1
+
+  spec last = posts[posts.size - 1]
+  spec pier = if posts.size > 1 { pier_price(site, last) } else { 0 }
+  claim price(site, posts + [next]) == price(site, posts) + pier + bay_price(site, last, next)
+
+  if posts.size > 1 { price_of_one_more(site, posts[1..], next) }
+}
+
+proof fn no_layout_is_cheaper(site: Site, routes: [Route], posts: [Int], from: Int, to: Int) {
+  require is_layout(site, posts, from, to) and is_step(site, from, to, routes.size - 1)
+  require every post in from..routes.size - 1 { is_best(site, routes, post) }
+  claim routes[from].cost <= price(site, posts) + onward(site, routes, to)
+
+  prove routes[from].cost <= cost_by(site, routes, from, posts[1])
+
+  if posts.size > 2 { no_layout_is_cheaper(site, routes, posts[1..], posts[1], to) }
 }

@@ -1,4 +1,3 @@
-import random
 import ./bridge { Bridge }
 import ./line { Line }
 import ./sites { level_track, over_plain, rough_site }
