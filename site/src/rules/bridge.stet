@@ -3,8 +3,8 @@ import ./arch { Arch, are_stacked, clear_width, cover, lower_tiers, widest_openi
 import ./clearance { Clearance, highest_crown, would_stone_do }
 import ./grid { Post, columns, meter }
 import ./site { Site }
-import ./spacing { choose_posts, support }
-import ./thrift { is_cheapest }
+import ./spacing { choose_posts, support, wastes_no_iron }
+import ./thrift { is_cheapest, needs_iron }
 
 pub type Form = stone(top: Arch, tiers: List<Arch>) | girder
 
@@ -74,7 +74,9 @@ spec fn are_distinct(posts: [Int]) -> Bool {
 // A bay is iron only if stone wouldn't do. Otherwise its top arch is as high and as wide as it can
 // be.
 spec fn Bay.is_sound(self, site: Site) -> Bool {
-  :stone(top, tiers) = @form else return not would_stone_do(site, @from, @to)
+  :stone(top, tiers) =
+    @form else return not would_stone_do(site, @from, @to) and needs_iron(site, @from, @to)
+
   would_stone_do(site, @from, @to)
     and top.crown == highest_crown(site, @from, @to)
     and top.opening == widest_opening(@to - @from)
@@ -147,6 +149,7 @@ pub fn Bridge.new(site: Site, from: Post, to: Post) -> Bridge {
 }
 
 fn Bay.new(site: Site, from: Post, to: Post, datum: Int) -> Bay {
+  proved require wastes_no_iron(site, from, to)
   claim result.from == from and result.to == to and result.is_sound(site)
 
   room = Clearance.between(site, from, to)

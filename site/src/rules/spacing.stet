@@ -7,7 +7,9 @@ import ./arch { widest_arch }
 import ./clearance { Clearance, would_stone_do }
 import ./grid { Column, Post, columns, meter }
 import ./site { Site }
-import ./thrift { bay_price, is_cheapest, is_layout, pier_price, price }
+import ./thrift {
+  bay_price, iron_is_a_last_resort, is_cheapest, is_layout, needs_iron, pier_price, price,
+}
 
 // What holds up one end of a span. `beyond` is something outside the picture.
 pub table Support | bears_stone: Bool {
@@ -32,15 +34,18 @@ data Route { cost: Int, next: Int }
 pub fn choose_posts(site: Site, from: Post, to: Post) -> List<Int> {
   require from < to
   claim is_layout(site, result, from, to) and is_cheapest(site, result, from, to)
+  claim every i in 1..result.size { wastes_no_iron(site, result[i - 1], result[i]) }
 
   routes = cheapest_routes(site, from, to)
   var posts: List<Int> = [from], post: Int = from
   while post < to {
     invariant from <= post <= to and posts.last() == post
+    invariant every i in 1..posts.size { wastes_no_iron(site, posts[i - 1], posts[i]) }
     invariant routes[from].cost
       == price(site, posts)
         + if posts.size == 1 { routes[post].cost } else { onward(site, routes, post) }
 
+    proof best_bay_wastes_no_iron(site, routes, post, routes[post].next)
     proof price_of_one_more(site, posts, routes[post].next)
     post = routes[post].next
     posts.push(post)
@@ -100,6 +105,10 @@ fn bay_cost(width: Int, is_stone: Bool) -> Int {
   width * width + if is_stone { 0 } else { 3000 + 200 * width }
 }
 
+pub spec fn wastes_no_iron(site: Site, from: Int, to: Int) -> Bool {
+  would_stone_do(site, from, to) or needs_iron(site, from, to)
+}
+
 // The route from this post costs what it says, and no other first bay would make it cheaper.
 spec fn is_best(site: Site, routes: [Route], post: Int) -> Bool {
   to = routes.size - 1
@@ -142,4 +151,19 @@ proof fn no_layout_is_cheaper(site: Site, routes: [Route], posts: [Int], from: I
   prove routes[from].cost <= cost_by(site, routes, from, posts[1])
 
   if posts.size > 2 { no_layout_is_cheaper(site, routes, posts[1..], posts[1], to) }
+}
+
+proof fn best_bay_wastes_no_iron(site: Site, routes: [Route], from: Int, to: Int) {
+  require 0 <= from < routes.size - 1 and to == routes[from].next
+  require every post in from..routes.size - 1 { is_best(site, routes, post) }
+  claim wastes_no_iron(site, from, to)
+
+  prove is_best(site, routes, from)
+  prove every posts: List<Int> {
+    if is_layout(site, posts, from, to) { bay_price(site, from, to) <= price(site, posts) }
+  } by {
+    no_layout_is_cheaper(site, routes, posts, from, to)
+  }
+
+  if not would_stone_do(site, from, to) { iron_is_a_last_resort(site, from, to) }
 }

@@ -36,3 +36,46 @@ pub spec fn pier_price(site: Site, post: Int) -> Int {
   ground = site.valley.ground.get(post) else return 0
   36 + 4 * (site.track.rail(post) - ground) / meter
 }
+
+// No row of arches can cross this gap, even with a pier for every three meters of it.
+pub spec fn needs_iron(site: Site, from: Int, to: Int) -> Bool {
+  opaque
+  every posts: List<Int> {
+    if is_layout(site, posts, from, to) and 3 * (posts.size - 2) <= to - from {
+      not is_all_stone(site, posts)
+    }
+  }
+}
+
+spec fn is_all_stone(site: Site, posts: [Int]) -> Bool {
+  every i in 1..posts.size { would_stone_do(site, posts[i - 1], posts[i]) }
+}
+
+// Iron is dear enough to be a last resort. This fails if a change of prices makes it a bargain.
+pub proof fn iron_is_a_last_resort(site: Site, from: Int, to: Int) {
+  require not would_stone_do(site, from, to)
+  require every posts: List<Int> {
+    if is_layout(site, posts, from, to) { bay_price(site, from, to) <= price(site, posts) }
+  }
+
+  claim needs_iron(site, from, to)
+
+  prove 217 * (to - from) < bay_price(site, from, to)
+  prove every posts: List<Int> {
+    if is_layout(site, posts, from, to) and is_all_stone(site, posts) {
+      price(site, posts) <= 25 * (to - from) + 576 * (posts.size - 2)
+    }
+  } by {
+    stone_is_cheap(site, posts)
+  }
+}
+
+// An arch costs at most 25 a meter, and the tallest pier 576.
+proof fn stone_is_cheap(site: Site, posts: [Int]) {
+  require posts.size >= 2 and is_all_stone(site, posts)
+  claim price(site, posts) <= 25 * (posts[posts.size - 1] - posts[0]) + 576 * (posts.size - 2)
+
+  prove bay_price(site, posts[0], posts[1]) <= 25 * (posts[1] - posts[0])
+
+  if posts.size > 2 { stone_is_cheap(site, posts[1..]) }
+}
