@@ -1,5 +1,6 @@
 import test_tabs { BrowserTab, css, open_tab }
 import ./hand { draw, open_blank_plate }
+import ./readback { marks }
 
 with test_tabs
 
@@ -28,6 +29,66 @@ test "a damaged save gives way to the first plate" {
   tab.store(:local, "scene", `{"valley":{"ground":[1],"wet":[true]},"tracks":[]}`)
   tab.reload()
   expect caption(tab) == usual
+}
+
+// A save that's written by hand, of level ground with one wet column. Heights are in centimeters.
+fn save_of(tracks: [Text], ground: Int = 1400, is_sample: Bool = false) -> Text {
+  heights = List.filled(240, "{ground}").join(",")
+  wet = List.filled_by(240, column => "{column == 120}").join(",")
+  valley = "\{\"ground\":[{heights}],\"wet\":[{wet}]}"
+  "\{\"valley\":{valley},\"tracks\":[{tracks.join(",")}],\"is_sample\":{is_sample}}"
+}
+
+// It's level, but for a step up to its last meter.
+fn saved_track(from: Int, length: Size, height: Int, step: Int = 0) -> Text {
+  rails = List.filled_by(length, at => "{if at == length - 1 { height + step } else { height }}")
+  "\{\"from\":{from},\"rails\":[{rails.join(",")}]}"
+}
+
+test "a save that breaks a rule of the tracks gives way to the first plate, and is set aside" {
+  tab = open_tab("/")
+  (usual, sound) = (caption(tab), saved_track(40, 10, 1600))
+  save = each(
+    save_of([saved_track(40, 1, 1600)]),
+    save_of([sound, saved_track(60, 9, 1600)]),
+    save_of([saved_track(40, 10, 1600, step: 51)]),
+    save_of([sound, saved_track(60, 10, 1600, step: -51)]),
+    save_of([saved_track(231, 10, 1600)]),
+    save_of([saved_track(40, 10, 13501)]),
+    save_of(List.filled(7, sound)),
+  )
+  tab.store(:local, "scene", save)
+  expect caption(tab) == usual
+  tab.reload()
+  expect caption(tab) == usual
+  tab.click("New plate")
+  tab.click("A blank plate")
+  expect tab.stored(:local, "scene.unread") == save
+}
+
+test "a save of the shortest and steepest tracks is opened" {
+  tab = open_tab("/")
+  tracks = [saved_track(40, 10, 1600, step: 50), saved_track(230, 10, 1600, step: -50)]
+  tab.store(:local, "scene", save_of(tracks))
+  tab.reload()
+  expect caption(tab) == "20 meters of tramway, with 2 embankments"
+}
+
+test "a harmless save that no brush could make is built by the usual rules" {
+  tab = open_tab("/")
+  tab.store(:local, "scene", save_of([saved_track(110, 20, 13500)], ground: 0))
+  tab.reload()
+  expect caption(tab) == "20 meters of tramway, with 7 arches in 7 tiers"
+  expect (marks(tab, "keystone").size, marks(tab, "water").size) == (7, 1)
+}
+
+test "a saved sample of six lines makes way for a first track" {
+  tab = open_tab("/")
+  tab.store(:local, "scene", save_of(List.filled(6, saved_track(40, 10, 1600)), is_sample: true))
+  tab.reload()
+  expect caption(tab) == "60 meters of tramway, with 6 embankments"
+  draw(tab, "Track", [(40, 16), (89, 16)])
+  expect caption(tab) == "50 meters of tramway, with 1 embankment"
 }
 
 test "drawing goes on when the browser's storage is full" {

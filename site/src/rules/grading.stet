@@ -12,6 +12,8 @@ const snap_columns = 10
 
 pub fn lay_track(stroke: Stroke, valley: Valley) -> Track {
   claim is_climbable(result.rails)
+  claim stroke.leftmost() - 10 <= result.from <= stroke.leftmost()
+  claim stroke.rightmost() < result.to() <= stroke.rightmost() + 11
 
   drawn = stroke.profile()
   (first, last) = (drawn[0], drawn[drawn.size - 1])
@@ -21,7 +23,7 @@ pub fn lay_track(stroke: Stroke, valley: Valley) -> Track {
   Track { from: stroke.leftmost() - before, rails: graded(smoothed(smoothed(heights, 8), 8)) }
 }
 
-spec fn is_climbable(rails: [Height]) -> Bool {
+pub spec fn is_climbable(rails: [Height]) -> Bool {
   every at in 1..rails.size { -50 <= rails[at] - rails[at - 1] <= 50 }
 }
 

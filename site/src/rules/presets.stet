@@ -13,7 +13,7 @@ pub table Preset | title: Str {
 }
 
 pub fn Preset.scene(self) -> Scene {
-  var scene = Scene { valley: Valley.flat(14 * meter) }
+  var scene = Scene(Valley.flat(14 * meter))
   match self {
     :gorge => {
       draw(edit scene, :ground, [
@@ -52,7 +52,8 @@ pub fn Preset.scene(self) -> Scene {
     :blank => {}
   }
 
-  Scene { ..scene, is_sample: true }
+  scene.is_sample = true
+  scene
 }
 
 fn draw(edit scene: Scene, brush: Brush, points: [(Int, Int)]) {

@@ -1,6 +1,6 @@
 // Everything that someone has drawn, and what each brush does to it.
 import json { Json }
-import ./grading { lay_track }
+import ./grading { is_climbable, lay_track }
 import ./grid { Column, Height, Spot, columns, meter, nearest_height }
 import ./line { Line }
 import ./site { Site }
@@ -28,10 +28,17 @@ pub type Refusal = too_short | too_many_tracks | nothing_to_erase
 
 // A sample's tracks make way for the first one that's drawn. Otherwise they'd leave no place for
 // its piers, and someone's first line would be all iron.
-pub data Scene { valley: Valley, tracks: List<Track> = [], is_sample: Bool = false }
-  where tracks.size <= most_tracks
+pub type Scene {
+  pub readonly valley: Valley,
+  pub readonly tracks: List<Track> = [],
+  pub is_sample: Bool = false,
+} where tracks.size <= most_tracks
+  // Every line can carry its tram. A save is tested for this as it's read.
+  claim every track in @tracks { track.rails.size >= 10 and is_climbable(track.rails) }
 
 pub Scene is Json
+
+pub fn Scene.new(take valley: Valley) -> Scene { Scene { valley } }
 
 // What gets engraved: the valley as its rivers have left it, and the works for each track.
 pub data Plan { valley: Valley, lines: List<Line> }
@@ -80,7 +87,7 @@ fn craggy(heights: [Height], first: Column) -> List<Height> {
 }
 
 fn Scene.add_track(edit self, stroke: Stroke) {
-  if @tracks.size >= most_tracks { fail Refusal.too_many_tracks }
+  if @tracks.size >= most_tracks and not @is_sample { fail Refusal.too_many_tracks }
   if stroke.rightmost() - stroke.leftmost() + 1 < shortest_track { fail Refusal.too_short }
   if @is_sample { @tracks.clear() }
   @is_sample = false
