@@ -66,7 +66,8 @@ pub fn Arch.springing(self) -> Int {
 // The arches that go under one whose crown is at `top`, from the highest down to `floor`. They're a
 // whole number of storeys from `datum`, so that tiers line up along a bridge even where it slopes.
 pub fn lower_tiers(width: Width, top: Int, floor: Int, datum: Int) -> List<Arch> {
-  proved require 0 <= floor and top <= sky_height
+  proved require 0 <= floor and 0 <= top <= sky_height and -cover <= datum <= sky_height
+  claim never panics
   claim every arch in result {
     floor <= arch.crown - arch.rise and arch.crown <= top - 15 * meter
   }

@@ -1,7 +1,7 @@
 // The piers, arches and girders that carry one span.
 import ./arch { Arch, are_stacked, clear_width, cover, lower_tiers, widest_opening }
 import ./clearance { Clearance, highest_crown, would_stone_do }
-import ./grid { Post, columns, meter }
+import ./grid { Post, columns, meter, sky_height }
 import ./site { Site }
 import ./spacing { choose_posts, support, wastes_no_iron }
 import ./thrift { is_cheapest, needs_iron }
@@ -120,6 +120,7 @@ spec fn Bridge.bears_its_stone(self, site: Site, from: Int, to: Int) -> Bool {
 
 pub fn Bridge.new(site: Site, from: Post, to: Post) -> Bridge {
   require from < to
+  claim never panics
   claim result.is_sound(site, from, to)
 
   posts = choose_posts(site, from, to)
@@ -149,7 +150,8 @@ pub fn Bridge.new(site: Site, from: Post, to: Post) -> Bridge {
 }
 
 fn Bay.new(site: Site, from: Post, to: Post, datum: Int) -> Bay {
-  proved require wastes_no_iron(site, from, to)
+  proved require wastes_no_iron(site, from, to) and -cover <= datum <= sky_height
+  claim never panics
   claim result.from == from and result.to == to and result.is_sound(site)
 
   room = Clearance.between(site, from, to)

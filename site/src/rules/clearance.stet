@@ -2,8 +2,12 @@
 import ./arch { clear_width, cover, widest_arch, widest_opening }
 import ./grid { Column, Post, columns, sky_height }
 import ./site { Site }
+import ./track { headroom }
 
-pub data Clearance { crown: Int = sky_height, floor: Int = 0 }
+// A crown may be under the picture, and a tram's roof above it.
+type Level = Int where -cover <= it <= sky_height + headroom
+
+pub data Clearance { crown: Level = sky_height, floor: Level = 0 }
 
 // Stone will do for a bay of up to 25 m, if both ends can bear it, and there's room for an arch
 // that rises a quarter of its opening.

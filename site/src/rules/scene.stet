@@ -46,6 +46,8 @@ pub data Plan { valley: Valley, lines: List<Line> }
 // The works are never stored. They're planned afresh from the whole scene, so a later stroke can't
 // leave an old pier in a new river, or across a new track.
 pub fn Scene.plan(self) -> Plan {
+  claim never panics
+  claim terminates
   claim result.valley.is_worn_from(@valley) and result.lines.size == @tracks.size
   claim every i in 0..@tracks.size {
     result.lines[i].is_sound(Site { valley: result.valley, track: @tracks[i], network: @tracks })

@@ -33,6 +33,7 @@ data Route { cost: Int, next: Int }
 // The posts at which bays begin and end, from `from` to `to`.
 pub fn choose_posts(site: Site, from: Post, to: Post) -> List<Int> {
   require from < to
+  claim never panics
   claim is_layout(site, result, from, to) and is_cheapest(site, result, from, to)
   claim every i in 1..result.size { wastes_no_iron(site, result[i - 1], result[i]) }
 
@@ -62,6 +63,7 @@ pub fn choose_posts(site: Site, from: Post, to: Post) -> List<Int> {
 
 // Works back from the far end, and gives the best route from each post.
 fn cheapest_routes(site: Site, from: Post, to: Post) -> List<Route> {
+  claim never panics
   claim result.size == to + 1
   claim every post in from..to { is_best(site, result, post) }
 
@@ -70,6 +72,7 @@ fn cheapest_routes(site: Site, from: Post, to: Post) -> List<Route> {
   var routes = List.filled(to + 1, Route { cost: 0, next: to })
   for post in reverse from..to {
     invariant routes.size == to + 1 and every later in post..to { is_best(site, routes, later) }
+    invariant every later in post..to { -1000 * (to - later) <= routes[later].cost <= 200_000 }
 
     var best = Route { cost: Int.max_value(), next: to }, room = Clearance {}
     for next in post + 1..to + 1 {
@@ -93,6 +96,7 @@ fn cheapest_routes(site: Site, from: Post, to: Post) -> List<Route> {
       if cost < best.cost { best = Route { cost, next } }
     }
 
+    prove best.cost <= bay_price(site, post, to) <= 200_000
     routes[post] = best
   }
 
