@@ -61,6 +61,20 @@ pub fn Scene.plan(self) -> Plan {
 pub fn Scene.paint(edit self, brush: Brush, stroke: Stroke) {
   claim if fails { self == old self }
 
+  // A brush spoils none of the other brushes' work.
+  claim brush == :ground or @valley.ground == old @valley.ground
+  claim brush is :river | :eraser or @valley.wet == old @valley.wet
+  claim brush is :track | :eraser or @tracks == old @tracks
+
+  // Ground and rivers are never refused. A track is added if it's long enough and there's room.
+  spec kept = if old @is_sample { 0 } else { old @tracks.size }
+  spec is_long_enough = stroke.rightmost() - stroke.leftmost() >= 9
+  claim if brush is :ground | :river { succeeds }
+  claim if brush == :track { succeeds == (is_long_enough and kept < 6) }
+  claim if brush == :track and succeeds {
+    @tracks.size == kept + 1 and @tracks[..kept] == (old @tracks)[..kept] and not @is_sample
+  }
+
   match brush {
     :ground => @shape_ground(stroke)
     :track => @add_track(stroke)

@@ -74,3 +74,14 @@ test "after any scribbles, no pier is wet or in a tram's way" (
     }
   }
 }
+
+test "the eraser leaves the tracks and the rivers that it doesn't touch" {
+  var scene = plain()
+  scene.draw(:track, [(50, 40), (150, 40)])
+  scene.draw(:river, [(20, 10), (30, 10)])
+  before = copy scene
+  scene.draw(:track, [(50, 47), (150, 47)])
+  scene.draw(:river, [(40, 10), (50, 10)])
+  for spot in [(100, 44), (40, 9)] { scene.draw(:eraser, [spot]) }
+  expect scene == before
+}
