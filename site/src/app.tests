@@ -1,6 +1,6 @@
 import test_tabs { BrowserTab, css, open_blank_tab, open_tab, wait }
 import ./hand { draw, move_to, open_blank_plate, start_drawing, surface }
-import ./readback { marks, number }
+import ./readback { marks, number, rings }
 
 with test_tabs
 
@@ -11,21 +11,15 @@ test "the page opens on a valley with a river" {
 
 test "each arch that's drawn has one keystone, with as many stones on its left as on its right" {
   tab = open_tab("/")
-  (keystones, stones) = (marks(tab, "keystone"), marks(tab, "ring_stone"))
-  expect keystones.size > 10
-
-  // Stones are drawn an arch at a time, from left to right.
-  var next = 0
-  for keystone in keystones {
-    side = stones[next..].find_where(stone => stone.middle() > keystone.middle())
-      else panic("an arch has a right side")
-    (first, last) = (stones[next], stones[next + 2 * side - 1])
-    expect first.bottom == last.bottom
-    expect (first.middle() + last.middle()).is_near(2.0 * keystone.middle(), 0.05)
-    next += 2 * side
+  tab.click("New plate")
+  tab.click(each("The great gorge", "The estuary", "Rival companies", "Through the peaks"))
+  arches = rings(marks(tab, "keystone"), marks(tab, "ring_stone"))
+  expect arches.size > 10 and tab.has_text(css("figcaption"), "with {arches.size} arches")
+  for ring in arches {
+    (first, last) = (ring.left[0], ring.right[ring.right.size - 1])
+    expect ring.is_balanced() and first.bottom == last.bottom
+    expect (first.middle() + last.middle()).is_near(2.0 * ring.keystone.middle(), 0.05)
   }
-
-  expect next == stones.size
 }
 
 fn extents(tab: BrowserTab, ink: Str) -> List<(F64, F64)> {

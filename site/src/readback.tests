@@ -1,32 +1,76 @@
 // Reads the engraving back from the page.
 import test_tabs { BrowserTab, css }
 
-// The bounds of one mark, in meters from the bottom left of the plate.
-pub data Mark { left: F64, right: F64, bottom: F64, top: F64 }
+// One mark and its bounds, in meters from the bottom left of the plate.
+pub data Mark { corners: List<(F64, F64)>, left: F64, right: F64, bottom: F64, top: F64 }
 
 pub fn Mark.middle(self) -> F64 { (@left + @right) / 2.0 }
 
 pub fn marks(tab: BrowserTab, ink: Str) -> List<Mark> {
   layer = css(".ink-{ink}")
   if tab.count(layer) == 0 { return [] }
-  path = tab.attribute(layer, "d") else panic("a layer has a path")
-  path.split('M').list()[1..].map(outline => bounds(outline))
+  marks_in(tab.attribute(layer, "d") else panic("a layer has a path"))
 }
 
-fn bounds(outline: Str) -> Mark {
-  var mark = Mark { left: 999.0, right: -999.0, bottom: 999.0, top: -999.0 }
+pub fn marks_in(path: Str) -> List<Mark> {
+  path.split('M').list()[1..].map(outline => read_mark(outline))
+}
+
+fn read_mark(outline: Str) -> Mark {
+  var mark = Mark { corners: [], left: 999.0, right: -999.0, bottom: 999.0, top: -999.0 }
   for point in outline.replace("Z", "").split('L') {
     (across, some(down)) = point.cut(' ') else panic("a point has two numbers")
     (x, y) = (number(across) / 100.0, 135.0 - number(down) / 100.0)
-    mark = Mark {
-      left: min(mark.left, x),
-      right: max(mark.right, x),
-      bottom: min(mark.bottom, y),
-      top: max(mark.top, y),
-    }
+    mark.corners.push((x, y))
+    mark.left = min(mark.left, x)
+    mark.right = max(mark.right, x)
+    mark.bottom = min(mark.bottom, y)
+    mark.top = max(mark.top, y)
   }
 
   mark
+}
+
+// The stones of one arch, from left to right.
+pub data Ring { left: List<Mark>, keystone: Mark, right: List<Mark> }
+
+// Sorts the stones into arches by the joints that they share, with no help from the plan.
+pub fn rings(keystones: [Mark], stones: [Mark]) -> List<Ring> {
+  var found = List<Ring>(), next = 0
+  for keystone in keystones {
+    left = unbroken(stones[next..])
+    right = unbroken(stones[next + left.size..])
+    next += left.size + right.size
+    found.push(Ring { left, keystone, right })
+  }
+
+  if next != stones.size { panic("a stone is in no arch") }
+  found
+}
+
+// The first stone, and all that follow it with no gap.
+fn unbroken(stones: [Mark]) -> List<Mark> {
+  var size = 1
+  while size < stones.size and stones[size - 1].joins(stones[size]) { size += 1 }
+  stones[..size]
+}
+
+// This compares the inner corners, since a keystone stands proud of its neighbors' outer ones.
+fn Mark.joins(self, next: Mark) -> Bool { @corners[3] == next.corners[0] }
+
+// The inner corners that the arch stands on.
+pub fn Ring.feet(self) -> ((F64, F64), (F64, F64)) {
+  (@left[0].corners[0], @right[@right.size - 1].corners[3])
+}
+
+// The keystone is in the middle, between two sides that have as many stones and stand level.
+pub fn Ring.is_balanced(self) -> Bool {
+  (first, last) = @feet()
+  @left.size == @right.size
+    and @left[@left.size - 1].joins(@keystone)
+    and @keystone.joins(@right[0])
+    and first.1 == last.1
+    and (first.0 + last.0).is_near(2.0 * @keystone.middle(), 0.05)
 }
 
 pub fn number(text: Str) -> F64 { text.to_float() else panic("that isn't a number") }
