@@ -20,7 +20,7 @@ fn read_mark(outline: Str) -> Mark {
   var mark = Mark { corners: [], left: 999.0, right: -999.0, bottom: 999.0, top: -999.0 }
   for point in outline.replace("Z", "").split('L') {
     (across, some(down)) = point.cut(' ') else panic("a point has two numbers")
-    (x, y) = (number(across) / 100.0, 135.0 - number(down) / 100.0)
+    (x, y) = (number(across) / 100.0, (13500.0 - number(down)) / 100.0)
     mark.corners.push((x, y))
     mark.left = min(mark.left, x)
     mark.right = max(mark.right, x)

@@ -1,11 +1,14 @@
 import random
 import ../readback { Mark, marks_in, rings }
 import ../rules/grid { Spot }
+import ../rules/line { Line }
+import ../rules/sites { rough_site }
 import ../rules/scene { Brush, Refusal }
 import ../rules/stroke { Stroke }
 import ./print { print }
 import ../rules/presets { Preset }
 import ./ink { Ink }
+import ./noise { whole }
 import ./pen { meters }
 
 fn count(layers: [Layer], ink: Ink) -> Int {
@@ -44,6 +47,51 @@ test "any scribbles can be engraved, and each arch has the shape and the stones 
   }
 
   expect print(plan, 5.0).contains("</svg>")
+}
+
+fn extents(layers: [Layer], ink: Ink) -> List<(F64, F64)> {
+  marks(layers, ink).map(mark => (mark.left, mark.right))
+}
+
+test "each tunnel, embankment, girder, balloon and pier is engraved where it was planned" {
+  plan = scribbled(each(0..40))
+  built = Works(plan)
+  stretches = plan.lines.flat_map(line => line.stretches)
+  tunnels = stretches.filter(stretch => stretch.work is :tunnel)
+  banks = stretches.filter(stretch => stretch.work is :embankment)
+  expect extents(built.buried, :bore) == tunnels.map(tunnel => (F64(tunnel.from), F64(tunnel.to)))
+  expect extents(built.standing, :bank) == banks.map(bank => (F64(bank.from), F64(bank.to)))
+
+  bridges = plan.lines.flat_map(line => line.bridges())
+  girders = bridges.flat_map(bridge => bridge.bays).filter(bay => bay.form is :girder)
+  balloons = bridges.flat_map(bridge => bridge.balloons)
+  expect extents(built.foreground, :girder) == girders.map(bay => (F64(bay.from), F64(bay.to)))
+  expect extents(built.foreground, :tether) == balloons.map(post => (F64(post), F64(post)))
+
+  piers = bridges.flat_map(bridge => bridge.piers).map(post => F64(post))
+  pilasters = marks(built.standing, :pilaster).map(mark => mark.middle().round())
+  expect piers.all(x => pilasters.has(x)) and pilasters.all(x => piers.has(x))
+}
+
+// The proofs stop at the plan, where a pier is only a post. This looks at the stones themselves.
+test "no stone is engraved in the water or in a lower tram's way" {
+  set_time_limit(120s)
+  site = rough_site(each(0..200))
+  standing = Works(Plan { valley: site.valley, lines: [Line(site)] }).standing
+  for ink in [Ink.pale_stone, :stone, :dark_stone, :ring_stone, :keystone, :pilaster, :flank] {
+    for (x, y) in marks(standing, ink).flat_map(mark => mark.corners) {
+      // A corner that's on a post only touches the columns beside it.
+      if x <= 0.0 or x >= 240.0 or x == x.floor() { continue }
+      column = whole(x)
+      is_buried = y < meters(site.valley.ground[column])
+      expect not (is_buried and site.valley.wet[column])
+      for other in site.network {
+        if is_buried or not other.crosses(column) { continue }
+        rail = other.rail(column)
+        expect rail >= site.track.rail(column) or y <= meters(rail) or y >= meters(rail + 600)
+      }
+    }
+  }
 }
 
 fn scribbled(seed: Int) -> Plan {
