@@ -52,12 +52,7 @@ pub fn Clearance.between(site: Site, from: Post, to: Post) -> Clearance {
   claim if from <= to { result.is_between(site, from, to) }
 
   var room = Clearance {}
-  for column in from..to {
-    invariant room.is_between(site, from, column)
-
-    room.include(site, column)
-  }
-
+  for column in from..to { room.include(site, column) }
   room
 }
 

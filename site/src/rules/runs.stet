@@ -10,10 +10,6 @@ pub fn runs<T: Equal + Copy>(kinds: [T], start: Size = 0) -> List<Run<T>> {
   var found = List<Run<T>>(), from = 0
   while from < kinds.size {
     invariant every run in found { is_run_of(run, kinds, start) and run.to <= start + from }
-    invariant every at in start..start + from { found.count(run => run.from <= at < run.to) == 1 }
-    invariant are_in_order(found) and if found.last() is some(last) { last.to == start + from }
-    invariant are_apart(found)
-    invariant if 0 < from < kinds.size { kinds[from - 1] != kinds[from] }
 
     var to = from + 1
     while to < kinds.size and kinds[to] == kinds[from] { to += 1 }

@@ -51,7 +51,7 @@ test "the eraser takes a low bridge first, and its river the next time" {
   expect scene.draw(:eraser, [(100, 11)]) fails Refusal.nothing_to_erase
 }
 
-// The proofs cover the calls that return. This looks for panics too, and states the harm afresh.
+// The brushes aren't proved never to panic. This looks for that, and states the harm afresh.
 test "after any scribbles, no pier is wet or in a tram's way" (
   strokes: List<(Brush, Spot, Spot, Spot)>,
 ) {

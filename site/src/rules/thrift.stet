@@ -60,6 +60,7 @@ pub proof fn iron_is_a_last_resort(site: Site, from: Int, to: Int) {
 
   claim needs_iron(site, from, to)
 
+  // Such a row costs at most 25 + 576 / 3 a meter, and a girder of any length costs more.
   prove 217 * (to - from) < bay_price(site, from, to)
   prove every posts: List<Int> {
     if is_layout(site, posts, from, to) and is_all_stone(site, posts) {

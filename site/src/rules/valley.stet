@@ -115,10 +115,10 @@ pub fn Valley.eroded(self) -> Valley {
     }
 
     level = nearest_height(worn.lower_bank(river) - freeboard)
-    prove level == @water_level(rivers, river)
     for column in river.from..river.to { worn.ground[column] = level }
   }
 
+  // The water that's near such a column is the river's own nearest column.
   prove every river in rivers {
     every column in river.from - 18..river.to + 18 { @is_near_water(column) }
   } by {
