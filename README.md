@@ -19,34 +19,65 @@ are listed at the foot of the page.
 
 ## The rules
 
-The valley is 240 m wide and is planned a meter at a time. These are **proved** of the plan for every
-scene, provided that planning doesn't panic, which is only tested.
+The valley is 240 m wide and is planned a meter at a time. It's **proved** that every scene gets a
+plan, with no panic or endless loop, and that the plan keeps these rules.
 
-- Every meter of track is in exactly one stretch. It's a tunnel if the rails are under the ground or
-  the water, an embankment if they're at most 4 m above dry ground with no other track in the way,
-  and otherwise a span.
-- No pier stands in water or within 3 m of it. For the same 3 m on each side, it's clear of every
-  lower track and of the 6 m that a tram needs above that. It may stand over a deeper tunnel.
-- Every meter of a span is in exactly one bay, and a pier stands wherever two bays meet. A span that
-  stops in mid-air has a pier or a balloon at that end.
-- A bay that's wider than 25 m is an iron girder.
-- No arch, in any tier, springs from under the water or from within a lower tram's headroom.
-- Every arch has an odd number of stones, and the engraver cuts just that many for its ring.
+- **Ground.** It's the ground that was drawn, except that a river cuts its banks back in a fixed
+  curve, for 18 m at most. Water is level, and half a meter under its lower bank, or at the bottom of
+  the plate if that's nearer.
+- **Stretches.** Every meter of track is in exactly one, and neighbors differ in kind. It's a tunnel
+  if the rails are under the ground or the water, an embankment if they're at most 4 m above dry
+  ground with no lower track in the way, and otherwise a span.
+- **Piers.** None stands in water or within 3 m of it. For the same 3 m on each side, it's clear of
+  every lower track and of the 6 m that a tram needs above that. It may stand over a deeper tunnel.
+- **Bays.** Every meter of a span is in exactly one bay, and one pier stands wherever two bays meet.
+  Where a track ends in a span, it has a pier if one can stand there. If not, it has a balloon, except
+  at the edge of the plate. There are no other piers or balloons.
+- **Stone or iron.** A bay is stone just when it's at most 25 m wide, has a pier or the land at each
+  end, and has room for an arch to rise a quarter of its opening. Otherwise it's an iron girder, and
+  no row of arches could take its place, even with a pier for every 3 m.
+- **Cost.** No other set of piers is cheaper. A pier costs 36, and 4 for each meter of its height. A
+  bay costs the square of its width in meters, and iron adds 3,000, and 200 a meter.
+- **Arches.** Each has an odd number of stones, and rises by a quarter to a half of its opening. The
+  opening is narrower than its bay, and at least 1.9 m under the rails. No arch, in any tier, springs
+  from under the water or from within a lower tram's headroom.
+- **Tiers.** A stone bay has a second tier once there's 47 m under its top arch that's clear of
+  ground, water and trams, and another for each 20 m after that. The second is 15 to 35 m under the
+  top one, the rest are 20 m apart, and all of these are above the ground.
 
-It's also proved that the brush lays no track steeper than one in two, that a refused stroke changes
-nothing, and that the function that stacks arches adds a tier by 47 m of clear height, and another
-for each 20 m after that. Measuring that height is only tested.
+These are **proved** too.
+
+- Every track in a scene is at least 10 m long, and no steeper than one in two.
+- A stroke of ground or river is never refused, and a track only if it's too short or would be a
+  seventh. A refused stroke changes nothing. Each brush leaves the others' work alone, the eraser
+  leaves the drawn ground, and a new track keeps the earlier ones, unless they're a sample's.
+- The engraver cuts just the planned number of stones for an arch's ring.
+
+### Where the proofs stop
+
+They end at the plan, where a pier is a position and an arch is four numbers. They don't say that the
+prices make a handsome bridge. A top arch's feet may be buried in a hillside. Only masonry is kept out
+of a tram's way, so where two lines cross, one's girder is in the way of the other.
 
 These are **only tested**.
 
-- The piers are the cheapest set, where a pier costs more with its height and an arch with the
-  square of its width. A search of every set agrees on a few small spans.
-- Stone is preferred to iron. The proofs alone would let every bay be a girder.
-- A river is level and no higher than its banks, and a track's height is looked up in the right
-  column. The proofs use those heights as they're given.
-- The picture, the caption, the report and the print show what was planned. The page tests read
-  stones, piers, girders and tunnels back from the SVG.
-- The brushes, the tram, zooming, the keys, Undo and saving.
+- The picture shows what was planned. The stones on each side of every keystone are counted in all
+  four samples and in 40 scribbles. In the scribbles, each arch, pier, girder, balloon, embankment
+  and tunnel is also measured against the plan. On 200 rough sites, no corner of a stone in a wall, a
+  pier or a ring is under water or in a lower tram's way.
+- No row of arches could replace a girder even with piers closer than 3 m. A model that shares no
+  code with the planner checks that, and the cost, on the same 200 sites.
+- The caption, the report and the print agree with the plan, and the page plans the scene it shows.
+- Ground, rivers and tracks follow the stroke, the eraser takes just what it touches, and neither the
+  brushes nor the engraver panics.
+- The tram, zooming, the keys, Undo and saving.
+
+These are **checked at run time**.
+
+- A save is checked as it's read. It needs 240 columns of ground and at most six tracks, all on the
+  plate, with none too short or too steep. Otherwise the page opens its first sample, and sets the
+  save aside at the next change. Any other save is opened, even if no brush could make it, such as one
+  with a river 1 m wide, and the proofs cover its plan.
 
 ## What the brief left open
 
@@ -62,8 +93,11 @@ These are **only tested**.
 ## The code
 
 In site/src, rules/ plans the works and has no vars or views. Start with `Scene.plan` in scene.stet,
-whose claim leads to the `is_sound` functions in line.stet and bridge.stet. engraving/ turns a plan
-into SVG paths. studio.stet and traffic.stet have the state, and the other files have the views.
+whose claims lead to `is_worn_from` in valley.stet, and the `is_sound` functions in line.stet and
+bridge.stet. thrift.stet says what the cheapest bridge is. The spec functions and the model in
+spacing.tests repeat the program's numbers on purpose, so that one slip can't change both.
+engraving/ turns a plan into SVG paths. studio.stet and traffic.stet have the state, and the other
+files have the views.
 
 The page uses Stet's look, icons, menus, toasts, shortcuts, data table, zoomable frame and undo. It
 leaves out tooltips, since each of its own buttons has a label, and the tool's hint has to show on a
