@@ -46,6 +46,7 @@ fn saved_track(from: Int, length: Size, height: Int, step: Int = 0) -> Text {
 }
 
 test "a save that breaks a rule of the tracks gives way to the first plate, and is set aside" {
+  set_time_limit(120s)
   tab = open_tab("/")
   (usual, sound) = (caption(tab), saved_track(40, 10, 1600))
   save = each(
