@@ -49,8 +49,9 @@ These are **proved** too.
 
 - Every track in a scene is at least 10 m long, and no steeper than one in two.
 - A stroke of ground or river is never refused, and a track only if it's too short or would be a
-  seventh. A refused stroke changes nothing. Each brush leaves the others' work alone, the eraser
-  leaves the drawn ground, and a new track keeps the earlier ones, unless they're a sample's.
+  seventh. A refused stroke changes nothing. Ground, River and Track each leave alone what the other
+  two drew, and the eraser leaves the ground. A new track keeps the earlier ones, unless they're a
+  sample's.
 - The engraver cuts just the planned number of stones for an arch's ring.
 
 ### Where the proofs stop
