@@ -94,6 +94,17 @@ test "no stone is engraved in the water or in a lower tram's way" {
   }
 }
 
+test "a low arch keeps its feet out of the stream that it crosses" {
+  var scene = Preset.blank.scene()
+  scene.paint(:river, Stroke.through([(100, 14), (107, 14)]))
+  scene.paint(:track, Stroke.through([(80, 18), (129, 18)]))
+  (standing, water) = (Works(scene.plan()).standing, 13.5)
+  expect count(standing, :keystone) == 1
+  for stone in marks(standing, :ring_stone) + marks(standing, :dressed) {
+    expect stone.bottom > water
+  }
+}
+
 fn scribbled(seed: Int) -> Plan {
   var rng = random.new(seed), scene = Preset.peaks.scene()
   for _ in 0..10 {
