@@ -2,7 +2,7 @@ import random
 import ../readback { Mark, marks_in, rings }
 import ../rules/grid { Spot }
 import ../rules/line { Line }
-import ../rules/sites { rough_site }
+import ../rules/sites { rough_site, tight_site }
 import ../rules/scene { Brush, Refusal }
 import ../rules/stroke { Stroke }
 import ./print { print }
@@ -73,20 +73,21 @@ test "each tunnel, embankment, girder, balloon and pier is engraved where it was
   expect piers.all(x => pilasters.has(x)) and pilasters.all(x => piers.has(x))
 }
 
-// The proofs stop at the plan, where a pier is only a post. This looks at the stones themselves.
+// The proofs stop at the plan, where a pier is only a post. This looks at the marks themselves, in
+// every ink.
 test "no stone is engraved in the water or in a lower tram's way" {
   set_time_limit(120s)
-  site = rough_site(each(0..200))
-  standing = Works(Plan { valley: site.valley, lines: [Line(site)] }).standing
-  for ink in [Ink.pale_stone, :stone, :dark_stone, :ring_stone, :keystone, :pilaster, :flank] {
-    for (x, y) in marks(standing, ink).flat_map(mark => mark.corners) {
+  seed = each(0..200)
+  site = each(rough_site(seed), tight_site(seed))
+  for layer in Works(Plan { valley: site.valley, lines: [Line(site)] }).standing {
+    for (x, y) in marks_in(layer.path).flat_map(mark => mark.corners) {
       // A corner that's on a post only touches the columns beside it.
       if x <= 0.0 or x >= 240.0 or x == x.floor() { continue }
       column = whole(x)
-      is_buried = y < meters(site.valley.ground[column])
-      expect not (is_buried and site.valley.wet[column])
+      ground = meters(site.valley.ground[column])
+      expect y > ground or not site.valley.wet[column]
       for other in site.network {
-        if is_buried or not other.crosses(column) { continue }
+        if y < ground or not other.crosses(column) { continue }
         rail = other.rail(column)
         expect rail >= site.track.rail(column) or y <= meters(rail) or y >= meters(rail + 600)
       }

@@ -89,13 +89,13 @@ spec fn Bay.is_sound(self, site: Site) -> Bool {
     and not @is_clear_down_to(top.crown - 47 * meter - tiers.size * 20 * meter, site)
 }
 
-// The arch is between the piers and under the rails, and stays out of the water and off other
-// tracks.
+// The arch is between the piers and under the rails. Its feet are 90 cm above the water and every
+// lower tram's way, so they never rest on either.
 spec fn Bay.has_room_for(self, arch: Arch, site: Site) -> Bool {
   require 0 <= @from <= @to <= columns
 
   arch.fits(@to - @from) and every column in @from..@to {
-    arch.crown <= site.track.rail(column) - 190 and site.is_harmless(column, arch.crown - arch.rise)
+    arch.crown <= site.track.rail(column) - 190 and site.is_harmless(column, arch.crown - arch.rise - 90)
   }
 }
 

@@ -28,6 +28,21 @@ pub fn rough_site(seed: Int) -> Site {
   Site { valley: valley.eroded(), track: network[0], network }
 }
 
+// A track that passes so close over a stream or a short line that an arch may only just fit.
+pub fn tight_site(seed: Int) -> Site {
+  var rng = random.new(seed)
+  is_wet = seed % 2 == 0
+  height = nearest_height((if is_wet { 12 } else { 20 }) * meter + rng.below(5 * meter))
+  var site = over_plain(Track { from: 80, rails: List.filled(50, height) })
+  if is_wet {
+    site.valley.flood(100, nearest_column(104 + rng.below(8)))
+  } else {
+    site.network.push(level_track(100, 110 + rng.below(4), 10))
+  }
+
+  Site { ..site, valley: site.valley.eroded() }
+}
+
 fn any_track(edit rng: random.Rng, longest: Int, highest: Int) -> Track {
   length = 10 + rng.below(longest - 9)
   from = (rng.below(columns - length + 40) - 20).clamp(0, columns - length)
