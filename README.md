@@ -39,8 +39,8 @@ plan, with no panic or endless loop, and that the plan keeps these rules.
 - **Cost.** No other set of piers is cheaper. A pier costs 36, and 4 for each meter of its height. A
   bay costs the square of its width in meters, and iron adds 3,000, and 200 a meter.
 - **Arches.** Each has an odd number of stones, and rises by a quarter to a half of its opening. The
-  opening is narrower than its bay, and at least 1.9 m under the rails. No arch, in any tier, springs
-  from under the water or from within a lower tram's headroom.
+  opening is narrower than its bay, and at least 1.9 m under the rails. Every arch, in any tier,
+  springs at least 90 cm above the water and above a lower tram's headroom.
 - **Tiers.** A stone bay has a second tier once there's 47 m under its top arch that's clear of
   ground, water and trams, and another for each 20 m after that. The second is 15 to 35 m under the
   top one, the rest are 20 m apart, and all of these are above the ground.
@@ -64,10 +64,10 @@ These are **only tested**.
 
 - The picture shows what was planned. The stones on each side of every keystone are counted in all
   four samples and in 40 scribbles. In the scribbles, each arch, pier, girder, balloon, embankment
-  and tunnel is also measured against the plan. On 200 rough sites, no corner of a stone in a wall, a
-  pier or a ring is under water or in a lower tram's way.
+  and tunnel is also measured against the plan. On 200 rough sites and 200 tight ones, no corner of
+  a pier, an arch or an embankment touches the water or is in a lower tram's way.
 - No row of arches could replace a girder even with piers closer than 3 m. A model that shares no
-  code with the planner checks that, and the cost, on the same 200 sites.
+  code with the planner checks that, and the cost, on the 200 rough sites.
 - The caption, the report and the print agree with the plan, and the page plans the scene it shows.
 - Ground, rivers and tracks follow the stroke, the eraser takes just what it touches, and neither the
   brushes nor the engraver panics.

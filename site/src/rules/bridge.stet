@@ -95,7 +95,8 @@ spec fn Bay.has_room_for(self, arch: Arch, site: Site) -> Bool {
   require 0 <= @from <= @to <= columns
 
   arch.fits(@to - @from) and every column in @from..@to {
-    arch.crown <= site.track.rail(column) - 190 and site.is_harmless(column, arch.crown - arch.rise - 90)
+    arch.crown <= site.track.rail(column) - 190
+      and site.is_harmless(column, arch.crown - arch.rise - 90)
   }
 }
 
@@ -126,6 +127,7 @@ pub fn Bridge.new(site: Site, from: Post, to: Post) -> Bridge {
   posts = choose_posts(site, from, to)
   datum = tier_datum(site, from, to)
   ends: List<Int> = [from, to]
+  prove every end in ends { 0 <= end <= columns }
   var bays = List<Bay>(), piers = ends.filter(end => support(site, end) == :pier)
   for i in 1..posts.size {
     invariant divide(bays, from, posts[i - 1]) and every bay in bays { bay.is_sound(site) }

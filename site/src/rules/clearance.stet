@@ -4,8 +4,12 @@ import ./grid { Column, Post, columns, sky_height }
 import ./site { Site }
 import ./track { headroom }
 
+// An arch springs this far above the water or a tram's way, which leaves room for the blocks under
+// its feet, and daylight under those.
+const toe_room = 90
+
 // A crown may be under the picture, and a tram's roof above it.
-type Level = Int where -cover <= it <= sky_height + headroom
+type Level = Int where -cover <= it <= sky_height + headroom + toe_room
 
 pub data Clearance { crown: Level = sky_height, floor: Level = 0 }
 
@@ -30,15 +34,16 @@ pub spec fn highest_crown(site: Site, from: Int, to: Int) -> Int {
   min(highest_crown(site, from, to - 1), site.track.rail(to - 1) - 190)
 }
 
-// The lowest that stone may come between two posts, without touching water or a tram's way.
+// The lowest that an arch may spring between two posts: 90 cm above any water or tram's way.
 pub spec fn lowest_springing(site: Site, from: Int, to: Int) -> Int {
   require 0 <= from <= to <= columns
-  claim every column in from..to { site.is_harmless(column, result) }
-  claim result == 0 or any column in from..to { not site.is_harmless(column, result - 1) }
-  claim 0 <= result <= sky_height + 600
+  claim every column in from..to { site.is_harmless(column, result - 90) }
+  claim result == 0 or any column in from..to { not site.is_harmless(column, result - 91) }
+  claim 0 <= result <= sky_height + 690
 
   if from == to { return 0 }
-  max(lowest_springing(site, from, to - 1), site.obstacle(to - 1) else 0)
+  earlier = lowest_springing(site, from, to - 1)
+  if site.obstacle(to - 1) is some(top) { max(earlier, top + 90) } else { earlier }
 }
 
 pub spec fn Clearance.is_between(self, site: Site, from: Int, to: Int) -> Bool {
@@ -48,7 +53,7 @@ pub spec fn Clearance.is_between(self, site: Site, from: Int, to: Int) -> Bool {
 }
 
 pub fn Clearance.between(site: Site, from: Post, to: Post) -> Clearance {
-  claim every column in from..to { site.is_harmless(column, result.floor) }
+  claim every column in from..to { site.is_harmless(column, result.floor - 90) }
   claim if from <= to { result.is_between(site, from, to) }
 
   var room = Clearance {}
@@ -58,7 +63,7 @@ pub fn Clearance.between(site: Site, from: Post, to: Post) -> Clearance {
 
 pub fn Clearance.include(edit self, site: Site, column: Column) {
   @crown = min(@crown, site.track.rail(column) - cover)
-  @floor = max(@floor, site.obstacle(column) else 0)
+  if site.obstacle(column) is some(top) { @floor = max(@floor, top + toe_room) }
 }
 
 // An arch that rose less than a quarter of its width would be too flat to stand.

@@ -36,7 +36,7 @@ fn can_be_arched(site: Site, from: Int, to: Int) -> Bool {
   var lowest_rail = rail(site, from), floor = 0
   for column in from..to {
     lowest_rail = min(lowest_rail, rail(site, column))
-    for top in hazards(site, column) { floor = max(floor, top) }
+    for top in hazards(site, column) { floor = max(floor, top + 90) }
   }
 
   4 * (lowest_rail - 190 - floor) >= max(100 * (to - from) - 260, 50 * (to - from))
