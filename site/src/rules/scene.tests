@@ -85,3 +85,11 @@ test "the eraser leaves the tracks and the rivers that it doesn't touch" {
   for spot in [(100, 44), (40, 9)] { scene.draw(:eraser, [spot]) }
   expect scene == before
 }
+
+test "on high ground, the eraser takes one river and not its neighbor 70 m away" {
+  var scene = Scene(Valley.flat(80 * meter))
+  for column in [80, 150] { scene.draw(:river, [(column, 80)]) }
+  expect scene.draw(:eraser, [(122, 8)]) fails Refusal.nothing_to_erase
+  scene.draw(:eraser, [(110, 3)])
+  expect scene.valley.rivers().map(river => river.from) == [148]
+}
