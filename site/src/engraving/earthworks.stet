@@ -1,9 +1,10 @@
 // Embankments, and tunnels, which are shown cut open so that the tram can be seen inside.
+import ../rules/course { ground_at }
 import ../rules/line { Stretch }
 import ../rules/track { Track }
 import ../rules/valley { Valley }
 import ./deck { along, band, coping, deck_depth, rail_at, railing }
-import ./landscape { ground_at, lowest_ground }
+import ./landscape { lowest_ground }
 import ./pen { Pen }
 
 const bore_height = 4.7

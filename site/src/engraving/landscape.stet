@@ -1,15 +1,10 @@
 // The ground that someone has drawn, with its woods and its rivers.
+import ../rules/course { Reach, course, ground_at }
 import ../rules/grid { columns, nearest_column }
-import ../rules/runs { Run }
 import ../rules/valley { Valley }
 import ./noise { chance, swell, whole }
 import ./pen { Layer, Pen, Point, meters, mix, plate_height, plate_width }
 import ./relief { hills }
-
-const ripple_spacing = 0.55
-
-// A river's two banks, at one height on the plate.
-data Reach { y: F64, left: F64, right: F64 }
 
 pub fn landscape(valley: Valley) -> List<Layer> {
   var land = Pen(), water = Pen()
@@ -22,32 +17,10 @@ pub fn landscape(valley: Valley) -> List<Layer> {
   land.layers() + water.layers()
 }
 
-pub fn ground_at(valley: Valley, x: F64) -> F64 { meters(valley.ground[nearest_column(whole(x))]) }
-
 // Walls are built down to this, and then the ground is printed over their feet.
 pub fn lowest_ground(valley: Valley, from: Int, to: Int) -> F64 {
   heights = valley.ground[nearest_column(from)..nearest_column(to) + 1]
   meters(heights.min() else panic("the range has a column"))
-}
-
-// A river winds toward the viewer, and widens as it comes. It spreads only well under the skyline,
-// so it never seems to reach the foot of a pier.
-fn course(valley: Valley, river: Run<Bool>) -> List<Reach> {
-  level = meters(valley.ground[river.from])
-  var reach = Reach { y: level, left: F64(river.from), right: F64(river.to) }
-  var reaches: List<Reach> = [reach]
-  while reach.y > 0.0 {
-    reach.y -= ripple_spacing
-    depth = level - reach.y
-    bend = 0.75 * (2.4 * depth.sqrt() + F64(river.from % 7)).sin()
-    spread = 0.5 / (1.0 + depth / 12.0)
-    (left, right) = (reach.left + bend - spread, reach.right + bend + spread)
-    if ground_at(valley, left) > reach.y + 1.0 { reach.left = left }
-    if ground_at(valley, right) > reach.y + 1.0 { reach.right = right }
-    reaches.push(reach)
-  }
-
-  reaches
 }
 
 fn river(edit pen: Pen, reaches: [Reach]) {

@@ -15,8 +15,12 @@ fn encloses(outline: Mark, x: F64, y: F64) -> Bool {
   is_inside
 }
 
+// The banks have a corner at each step, but the surface is one long edge, from the last to the
+// first.
 fn is_within(reach: F64, outline: Mark, x: F64, y: F64) -> Bool {
+  (first, last) = (outline.corners[0], outline.corners[outline.corners.size - 1])
   encloses(outline, x, y)
+    or (first.0 < x < last.0 and outline.top.is_near(y, reach))
     or outline.corners.any(corner => corner.0.is_near(x, reach) and corner.1.is_near(y, reach))
 }
 

@@ -1,5 +1,6 @@
 // Everything that someone has drawn, and what each brush does to it.
 import json { Json }
+import ./course { course }
 import ./grading { is_climbable, lay_track }
 import ./grid { Column, Height, Spot, columns, meter, nearest_height }
 import ./line { Line }
@@ -125,13 +126,11 @@ fn Scene.erase(edit self, stroke: Stroke) {
     return
   }
 
-  surface = @valley.eroded().ground
-  touched = @valley.rivers().filter(river => stroke.spots.any(spot => {
-    // A river is drawn wider as it comes toward the bottom of the picture.
-    depth = (surface[river.from] - spot.height) / meter
-    reach = eraser_reach + depth / 2
-    depth >= -eraser_reach and river.from - reach <= spot.column < river.to + reach
-  }))
+  worn = @valley.eroded()
+  touched = @valley.rivers().filter(river => {
+    course(worn, river)
+      .any(reach => stroke.spots.any(spot => reach.is_near(spot, F64(eraser_reach))))
+  })
 
   if touched.is_empty() { fail Refusal.nothing_to_erase }
   for river in touched {
