@@ -51,7 +51,9 @@ These are **proved** too.
 - A stroke of ground or river is never refused, and a track only if it's too short or would be a
   seventh. A refused stroke changes nothing. Ground, River and Track each leave alone what the other
   two drew, and the eraser leaves the ground. A new track keeps the earlier ones, unless they're a
-  sample's.
+  sample's, and no stroke turns your drawing back into a sample.
+- A river floods every meter that its stroke crosses, and dries none. The eraser takes just the tracks
+  that it comes within 3 m of.
 - The engraver cuts just the planned number of stones for an arch's ring.
 
 ### Where the proofs stop
@@ -69,8 +71,8 @@ These are **only tested**.
 - No row of arches could replace a girder even with piers closer than 3 m. A model that shares no
   code with the planner checks that, and the cost, on the 200 rough sites.
 - The caption, the report and the print agree with the plan, and the page plans the scene it shows.
-- Ground, rivers and tracks follow the stroke, the eraser takes just what it touches, and neither the
-  brushes nor the engraver panics.
+- Ground and tracks follow the stroke, a river floods no more than it should, the eraser takes just the
+  rivers that are engraved within 3 m of it, and neither the brushes nor the engraver panics.
 - The tram, zooming, the keys, Undo and saving.
 
 These are **checked at run time**.

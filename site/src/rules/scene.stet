@@ -67,6 +67,23 @@ pub fn Scene.paint(edit self, brush: Brush, stroke: Stroke) {
   claim brush is :river | :eraser or @valley.wet == old @valley.wet
   claim brush is :track | :eraser or @tracks == old @tracks
 
+  // A visitor's tracks never come to count as a sample's, which the next track would sweep away.
+  claim if @is_sample { old @is_sample }
+
+  // A river floods all that the stroke crosses, and dries nothing.
+  claim if brush == :river {
+    every column in 0..columns {
+      is_crossed = stroke.leftmost() <= column <= stroke.rightmost()
+      if is_crossed or (old @valley.wet)[column] { @valley.wet[column] }
+    }
+  }
+
+  // The eraser takes just the tracks that it comes within 3 m of.
+  claim if brush == :eraser {
+    every track in @tracks { (old @tracks).has(track) and not is_rubbed(track, stroke) }
+      and every track in old @tracks { @tracks.has(track) or is_rubbed(track, stroke) }
+  }
+
   // Ground and rivers are never refused. A track is added if it's long enough and there's room.
   spec kept = if old @is_sample { 0 } else { old @tracks.size }
   spec is_long_enough = stroke.rightmost() - stroke.leftmost() >= 9
@@ -81,6 +98,13 @@ pub fn Scene.paint(edit self, brush: Brush, stroke: Stroke) {
     :track => @add_track(stroke)
     :river => @add_river(stroke)
     :eraser => @erase(stroke)
+  }
+}
+
+spec fn is_rubbed(track: Track, stroke: Stroke) -> Bool {
+  any spot in stroke.spots {
+    track.from - 3 <= spot.column < track.to() + 3
+      and -300 <= spot.height - track.rail(spot.column) <= 300
   }
 }
 
