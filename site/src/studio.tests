@@ -92,6 +92,13 @@ test "a saved sample of six lines makes way for a first track" {
   expect caption(tab) == "50 meters of tramway, with 1 embankment"
 }
 
+test "a tab that slept through another's track keeps it when it adds its own" {
+  tab = open_blank_plate()
+  tab.store(:local, "scene", save_of([saved_track(40, 50, 1600)]), is_heard: false)
+  draw(tab, "Track", [(140, 16), (159, 16)])
+  expect caption(tab) == "70 meters of tramway, with 2 embankments"
+}
+
 test "drawing goes on when the browser's storage is full" {
   tab = open_tab("/")
   tab.set_storage_full(true)
