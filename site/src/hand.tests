@@ -3,11 +3,15 @@ import test_tabs { BrowserTab, css, open_tab }
 
 pub fn surface() -> Text { css(".surface") }
 
+pub fn open_plate(tab: BrowserTab, title: Str) {
+  tab.click("New plate")
+  tab.click(title)
+}
+
 // The ground is level there, and 14 m high.
 pub fn open_blank_plate() -> BrowserTab {
   tab = open_tab("/")
-  tab.click("New plate")
-  tab.click("A blank plate")
+  open_plate(tab, "A blank plate")
   tab
 }
 

@@ -1,5 +1,5 @@
 import test_tabs { BrowserTab, css, open_tab }
-import ./hand { draw, open_blank_plate }
+import ./hand { draw, open_blank_plate, open_plate, surface }
 import ./readback { marks }
 
 with test_tabs
@@ -97,6 +97,32 @@ test "a tab that slept through another's track keeps it when it adds its own" {
   tab.store(:local, "scene", save_of([saved_track(40, 50, 1600)]), is_heard: false)
   draw(tab, "Track", [(140, 16), (159, 16)])
   expect caption(tab) == "70 meters of tramway, with 2 embankments"
+}
+
+// What's saved after one step, and after undoing that, once another tab has replaced the drawing.
+fn saves_after(step: Str, is_heard: Bool) -> List<Text?> {
+  tab = open_tab("/", browser: "{is_heard}")
+  for title in ["The estuary", "A blank plate"] { open_plate(tab, title) }
+  tab.click("Undo")
+  tab.store(:local, "scene", save_of([saved_track(10, 50, 10000)]), is_heard: is_heard)
+  match step {
+    "Undo" | "Redo" => tab.press(if step == "Undo" { "ctrl+z" } else { "ctrl+shift+z" })
+    "A blank plate" => open_plate(tab, step)
+    else => {
+      tab.click(step)
+      for key in ["space", "right", "right", "space"] { tab.press_in(surface(), key) }
+    }
+  }
+
+  after_step = tab.stored(:local, "scene")
+  tab.press("ctrl+z")
+  [after_step, tab.stored(:local, "scene")]
+}
+
+test "each step starts from the newest save, whether or not this tab has heard of it" {
+  set_time_limit(120s)
+  step = each("Ground", "River", "Track", "Rub out", "Undo", "Redo", "A blank plate")
+  expect saves_after(step, false) == saves_after(step, true)
 }
 
 test "drawing goes on when the browser's storage is full" {
