@@ -19,7 +19,8 @@ pub var is_riding = false
 var engraved_gesture: Gesture? = none
 var history = History<Scene>.new(max_steps: 200)
 
-// After a change in another tab, Undo here would wipe out that tab's work.
+// After a change in another tab, Undo here would wipe out that tab's work. A tab that has been
+// frozen may not have heard of such a change, so each step reads this again before it saves.
 live saved = storage.slot("scene", Preset.gorge.scene(), on.outside_change: @history.clear())
 pub live finished = @saved.value
 
@@ -82,6 +83,7 @@ pub fn finish_stroke(pointer: Int) {
   if held.pointer != pointer { return }
   abandon_stroke()
 
+  @saved.read_again()
   var painted = copy @finished
   painted.paint(held.brush, held.stroke) catch refusal {
     toasts.show(explanation(refusal))
@@ -99,18 +101,21 @@ pub fn abandon_stroke() {
 
 pub fn open(preset: Preset) {
   pick_up(if preset == :blank { :ground } else { :track })
+  @saved.read_again()
   change_to(preset.scene())
   traffic.restart()
 }
 
 // In the middle of a stroke, this takes back only that stroke.
 pub fn go_back() {
+  @saved.read_again()
   var earlier = copy @finished
   if @gesture is none and @history.undo(edit earlier) { @saved.set(earlier) }
   abandon_stroke()
 }
 
 pub fn go_forward() {
+  @saved.read_again()
   var later = copy @finished
   if @history.redo(edit later) { @saved.set(later) }
   abandon_stroke()

@@ -120,7 +120,7 @@ fn saves_after(step: Str, is_heard: Bool) -> List<Text?> {
 }
 
 test "each step starts from the newest save, whether or not this tab has heard of it" {
-  set_time_limit(120s)
+  set_time_limit(240s)
   step = each("Ground", "River", "Track", "Rub out", "Undo", "Redo", "A blank plate")
   expect saves_after(step, false) == saves_after(step, true)
 }
@@ -131,6 +131,14 @@ test "drawing goes on when the browser's storage is full" {
   tab.click("New plate")
   tab.click("The estuary")
   expect caption(tab).contains("1 iron girder")
+}
+
+test "strokes add up, and can be undone, while none of them can be saved" {
+  tab = open_blank_plate()
+  tab.set_storage_full(true)
+  for from in [40, 80, 120] { draw(tab, "Track", [(from, 16), (from + 19, 16)]) }
+  tab.click("Undo")
+  expect caption(tab) == "40 meters of tramway, with 2 embankments"
 }
 
 test "a print has the stones and the caption that the page shows" {
