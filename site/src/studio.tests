@@ -15,6 +15,16 @@ test "a drawing is still there after a reload, and so is an Undo" {
   expect caption(tab) == "50 meters of tramway, with 1 embankment"
 }
 
+test "a drawing can be brought back after a look at a sample and a reload" {
+  set_time_limit(120s)
+  tab = open_blank_plate()
+  draw(tab, "Track", [(40, 16), (89, 16)])
+  open_plate(tab, "The estuary")
+  tab.reload()
+  open_plate(tab, "Your last drawing")
+  expect caption(tab) == "50 meters of tramway, with 1 embankment"
+}
+
 test "two tabs share a plate, and neither can undo the other's work" {
   (first, second) = (open_blank_plate(), open_tab("/"))
   expect first.is_enabled("Undo")
