@@ -1,6 +1,7 @@
 import test_tabs { BrowserTab, css, open_tab }
 import ./hand { draw, open_blank_plate, open_plate, surface }
 import ./readback { marks }
+import ./rules/presets { Preset }
 
 with test_tabs
 
@@ -23,6 +24,29 @@ test "a drawing can be brought back after a look at a sample and a reload" {
   tab.reload()
   open_plate(tab, "Your last drawing")
   expect caption(tab) == "50 meters of tramway, with 1 embankment"
+}
+
+// A short stroke by the keyboard, from where its brush was left.
+fn scribble(tab: BrowserTab, tool: Str) {
+  tab.click(tool)
+  for key in ["space", "right", "right", "space"] { tab.press_in(surface(), key) }
+}
+
+test "the work of any brush outlasts a tour of every plate, and a reload" {
+  set_time_limit(240s)
+  tab = open_tab("/")
+  open_plate(tab, "Rival companies")
+  sample = tab.stored(:local, "scene")
+
+  // This puts the brush on the upper line, where the eraser has something to take.
+  for _ in 0..5 { tab.press_in(surface(), "down") }
+  scribble(tab, each("Ground", "River", "Track", "Rub out"))
+  drawing = tab.stored(:local, "scene")
+  expect drawing != sample
+  for preset in Preset.all { open_plate(tab, preset.title) }
+  tab.reload()
+  open_plate(tab, "Your last drawing")
+  expect tab.stored(:local, "scene") == drawing
 }
 
 test "two tabs share a plate, and neither can undo the other's work" {
@@ -118,10 +142,7 @@ fn saves_after(step: Str, is_heard: Bool) -> List<Text?> {
   match step {
     "Undo" | "Redo" => tab.press(if step == "Undo" { "ctrl+z" } else { "ctrl+shift+z" })
     "A blank plate" => open_plate(tab, step)
-    else => {
-      tab.click(step)
-      for key in ["space", "right", "right", "space"] { tab.press_in(surface(), key) }
-    }
+    else => scribble(tab, step)
   }
 
   after_step = tab.stored(:local, "scene")
