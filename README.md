@@ -14,8 +14,9 @@ been tried only in Chromium.
 Drag across the plate with **Ground**, **River** or **Track**, and the works are built as you go.
 **Rub out** takes away a track or a river. **Look** pans and zooms, and **Ride along** follows the
 newest line's tram. **New plate** has four samples and a blank, and **Save a print** downloads the
-picture as an SVG file. Each change can be undone, and the drawing is kept in the browser. The keys
-are listed at the foot of the page.
+picture as an SVG file. Each change can be undone, and the drawing is kept in the browser. So are
+the last five that another plate replaced, which **New plate** lists too. The keys are listed at the
+foot of the page.
 
 ## The rules
 

@@ -8,6 +8,8 @@ import ./rules/presets { Preset }
 import ./rules/scene { Brush, Refusal, Scene }
 import ./rules/stroke { Stroke }
 
+const portfolio_size = 5
+
 // `pointer` says whose stroke it is, so that a second finger can't bend it or end it.
 pub data Gesture { pointer: Int, brush: Brush, stroke: Stroke }
 
@@ -23,6 +25,10 @@ var history = History<Scene>.new(max_steps: 200)
 // frozen may not have heard of such a change, so each step reads this again before it saves.
 live saved = storage.slot("scene", Preset.gorge.scene(), on.outside_change: @history.clear())
 pub live finished = @saved.value
+
+// The drawings that other plates have replaced, newest first. Unlike Undo, these outlast a reload.
+live portfolio = storage.slot("portfolio", List<Scene>())
+pub live earlier_drawings = @portfolio.value
 
 pub live can_undo = @history.can_undo()
 pub live can_redo = @history.can_redo()
@@ -101,8 +107,26 @@ pub fn abandon_stroke() {
 
 pub fn open(preset: Preset) {
   pick_up(if preset == :blank { :ground } else { :track })
+  change_plate(preset.scene())
+}
+
+pub fn reopen(drawing: Scene) {
+  pick_up(:track)
+  change_plate(drawing)
+}
+
+fn change_plate(next: Scene) {
   @saved.read_again()
-  change_to(preset.scene())
+  replaced = copy @finished
+  if Preset.all.all(preset => preset.scene() != replaced) {
+    @portfolio.change(drawings => {
+      drawings.retain(drawing => drawing != replaced)
+      drawings.insert(0, replaced)
+      drawings.truncate(portfolio_size)
+    })
+  }
+
+  change_to(next)
   traffic.restart()
 }
 

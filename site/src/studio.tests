@@ -49,6 +49,30 @@ test "the work of any brush outlasts a tour of every plate, and a reload" {
   expect tab.stored(:local, "scene") == drawing
 }
 
+test "the five latest drawings are offered, and looking at one loses neither it nor the plate" {
+  set_time_limit(240s)
+  tab = open_blank_plate()
+  var drawings = List<Text?>()
+  for _ in 0..7 {
+    open_plate(tab, "A blank plate")
+    scribble(tab, "River")
+    drawings.push(tab.stored(:local, "scene"))
+  }
+
+  open_plate(tab, "Your last drawing")
+  expect tab.stored(:local, "scene") == drawings[5]
+  tab.click("Undo")
+  tab.reload()
+  open_plate(tab, "2 drawings ago")
+  expect tab.stored(:local, "scene") == drawings[5]
+  open_plate(tab, "Your last drawing")
+  expect tab.stored(:local, "scene") == drawings[6]
+  open_plate(tab, "5 drawings ago")
+  expect tab.stored(:local, "scene") == drawings[2]
+  tab.click("New plate")
+  expect tab.is_visible("5 drawings ago") and not tab.is_visible("6 drawings ago")
+}
+
 test "two tabs share a plate, and neither can undo the other's work" {
   (first, second) = (open_blank_plate(), open_tab("/"))
   expect first.is_enabled("Undo")

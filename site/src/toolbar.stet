@@ -65,6 +65,11 @@ pub view Actions() {
       for preset in Preset.all {
         <menus.MenuItem on.click={studio.open(preset)}>{preset.title}</menus.MenuItem>
       }
+      for i, drawing in studio.earlier_drawings key i {
+        <menus.MenuItem on.click={studio.reopen(drawing)}>
+          if i == 0 { "Your last drawing" } else { "{i + 1} drawings ago" }
+        </menus.MenuItem>
+      }
     </menus.Menu>
     <button class="ghost" on.click={save_print()}>
       <Icon name={icons.download}/>"Save a print"
