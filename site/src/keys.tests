@@ -48,3 +48,12 @@ test "the mouse takes over from a stroke that Space began" {
   tab.pointer_up()
   expect tab.texts(css("figcaption")) == ["50 meters of tramway, with 1 embankment"]
 }
+
+test "a track of 13 m can be laid 3 m above the ground with the keyboard alone" {
+  tab = open_blank_plate()
+  tab.press("t")
+  for _ in 0..42 { tab.press_in(surface(), "down") }
+  for _ in 0..4 { tab.press("shift+up") }
+  for key in ["space", "right", "right", "shift+right", "shift+right", "space"] { tab.press(key) }
+  expect tab.texts(css(".report tbody tr")) == ["Embankment 1 20 13 Up to 3 m high"]
+}
