@@ -1,4 +1,5 @@
-import test_tabs { css, open_tab }
+import random
+import test_tabs { BrowserTab, css, open_tab }
 import ./hand { move_to, open_blank_plate, start_drawing, surface }
 
 with test_tabs
@@ -56,4 +57,26 @@ test "a track of 13 m can be laid 3 m above the ground with the keyboard alone" 
   for _ in 0..4 { tab.press("shift+up") }
   for key in ["space", "right", "right", "shift+right", "shift+right", "space"] { tab.press(key) }
   expect tab.texts(css(".report tbody tr")) == ["Embankment 1 20 13 Up to 3 m high"]
+}
+
+// Moves the brush by some small steps, of which an arrow without Shift takes `stride`.
+fn travel(tab: BrowserTab, steps: Int, stride: Int, back: Str, forward: Str) {
+  key = if steps < 0 { back } else { forward }
+  for _ in 0..steps.abs() / stride { tab.press_in(surface(), key) }
+  for _ in 0..steps.abs() % stride { tab.press_in(surface(), "shift+{key}") }
+}
+
+test "the keyboard's brush reaches any column, and any height to a quarter of a meter" {
+  set_time_limit(120s)
+  tab = open_blank_plate()
+  var rng = random.new(1), column = 20, quarters = 400
+  for _ in 0..12 {
+    (next_column, next_quarters) = (rng.below(240), 8 + rng.below(505))
+    travel(tab, next_column - column, 5, "left", "right")
+    travel(tab, next_quarters - quarters, 8, "down", "up")
+    column = next_column
+    quarters = next_quarters
+    expect tab.attribute(css(".nib"), "transform")
+      == "translate({100 * column + 50} {13500 - 25 * quarters})"
+  }
 }
