@@ -15,11 +15,12 @@ pub view Surface() {
 
   fn steer(event: KeyEvent) {
     if studio.brush is none or event.ctrl or event.alt or event.meta { return }
+    (across, up) = if event.shift { (1, meter / 4) } else { (5, 2 * meter) }
     match event.key {
-      "ArrowLeft" => @nib = within_reach(@nib.column - 5, @nib.height)
-      "ArrowRight" => @nib = within_reach(@nib.column + 5, @nib.height)
-      "ArrowUp" => @nib = within_reach(@nib.column, @nib.height + 2 * meter)
-      "ArrowDown" => @nib = within_reach(@nib.column, @nib.height - 2 * meter)
+      "ArrowLeft" => @nib = within_reach(@nib.column - across, @nib.height)
+      "ArrowRight" => @nib = within_reach(@nib.column + across, @nib.height)
+      "ArrowUp" => @nib = within_reach(@nib.column, @nib.height + up)
+      "ArrowDown" => @nib = within_reach(@nib.column, @nib.height - up)
       " " if event.repeat => {}
       " " if studio.gesture is none => studio.begin_stroke(keyboard, @nib)
       " " => studio.finish_stroke(keyboard)
@@ -36,7 +37,7 @@ pub view Surface() {
     class.drawing={studio.brush is not none}
     viewBox={view_box}
     role="application"
-    aria-label="The plate. The arrow keys move the brush, and Space lowers or lifts it."
+    aria-label="The plate. The arrow keys move the brush, finely with Shift, and Space lowers or lifts it."
     tabindex="0"
     on.pointerdown={press(event)}
     on.pointermove={studio.extend_stroke(event.id, spot_under(event))}
