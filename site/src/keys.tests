@@ -80,3 +80,18 @@ test "the keyboard's brush reaches any column, and any height to a quarter of a 
       == "translate({100 * column + 50} {13500 - 25 * quarters})"
   }
 }
+
+fn shows_the_brush(tab: BrowserTab) -> Bool {
+  (nib, frame) = (tab.bounding_box(css(".nib")), tab.bounding_box(css(".frame")))
+  frame.x < nib.x < frame.x + frame.width - nib.width
+    and frame.y < nib.y < frame.y + frame.height - nib.height
+}
+
+test "the brush is in view when Tab reaches a magnified plate" {
+  tab = open_blank_plate()
+  tab.press_in("The valley", "+")
+  tab.press("+")
+  tab.press("tab")
+  expect tab.is_focused(surface())
+  expect shows_the_brush(tab)
+}
