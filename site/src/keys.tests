@@ -95,3 +95,15 @@ test "the brush is in view when Tab reaches a magnified plate" {
   expect tab.is_focused(surface())
   expect shows_the_brush(tab)
 }
+
+test "the brush is in view after every key, all round a magnified plate" {
+  set_time_limit(240s)
+  tab = open_blank_plate()
+  for _ in 0..each(1, 3) { tab.click("Zoom in") }
+  for (key, presses) in [("space", 1), ("right", 42), ("down", 48), ("left", 45), ("up", 62)] {
+    for _ in 0..presses {
+      tab.press_in(surface(), key)
+      expect shows_the_brush(tab)
+    }
+  }
+}
