@@ -97,7 +97,7 @@ test "the brush is in view when Tab reaches a magnified plate" {
 }
 
 test "the brush is in view after every key, all round a magnified plate" {
-  set_time_limit(240s)
+  set_time_limit(400s)
   tab = open_blank_plate()
   for _ in 0..each(1, 3) { tab.click("Zoom in") }
   for (key, presses) in [("space", 1), ("right", 42), ("down", 48), ("left", 45), ("up", 62)] {

@@ -4,6 +4,7 @@ import ./engraving/pen { Layer, view_box }
 import ./engraving/sky { backdrop, valley_mist }
 import ./engraving/tram
 import ./engraving/works { Works }
+import ./rules/grid { Spot }
 import ./rules/line { Line }
 import ./studio
 import ./surface { Surface }
@@ -17,7 +18,7 @@ live car = tram.car()
 live mist = valley_mist() + studio.plan.lines.flat_map(line => tram.mist(line))
 
 // Each sheet is an <svg> of its own, so that the browser repaints only the ones that change.
-pub view Plate() {
+pub view Plate(on.aim: Spot) {
   <div class="plate" class.still={not traffic.is_running}>
     <Sheet><Layers layers={backdrop()}/></Sheet>
     <Sheet><Layers layers={@built.standing}/></Sheet>
@@ -30,7 +31,7 @@ pub view Plate() {
     <div class="mist" class.thin={studio.gesture is not none}>
       <Sheet><Layers layers={@mist}/></Sheet>
     </div>
-    <Surface/>
+    <Surface on.aim={on.aim(value)}/>
   </div>
 }
 

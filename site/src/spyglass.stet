@@ -2,7 +2,7 @@
 import extra/zoomable { Zoom, Zoomable }
 import ./engraving/tram { placement }
 import ./plate { Plate }
-import ./rules/grid { columns, meter, sky_height }
+import ./rules/grid { Spot, columns, meter, sky_height }
 import ./studio
 import ./traffic
 
@@ -20,14 +20,7 @@ task follow_the_tram {
   while @zoom.scale > 1.0 {
     line = studio.plan.lines.last() else return
     tram_at = placement(line.track, traffic.seconds)
-
-    // The view stops at the edge of the plate, though the tram goes on.
-    margin = 0.5 / @zoom.scale
-    @zoom = Zoom.new(
-      scale: @zoom.scale,
-      x: (F64(tram_at.x) / F64(columns * meter)).clamp(margin, 1.0 - margin),
-      y: (F64(tram_at.y + look_down) / F64(sky_height)).clamp(margin, 1.0 - margin),
-    )
+    look_at(F64(tram_at.x) / F64(columns * meter), F64(tram_at.y + look_down) / F64(sky_height))
     _ = await Window.next_frame()
   }
 
@@ -41,6 +34,19 @@ task step_off {
   @zoom = Zoom.new()
 }
 
+// Moves the view just far enough to have this spot in the middle four fifths of it.
+fn bring_into_view(spot: Spot) {
+  (x, y) = (F64(spot.column) / F64(columns), 1.0 - F64(spot.height) / F64(sky_height))
+  slack = 0.4 / @zoom.scale
+  look_at(@zoom.x.clamp(x - slack, x + slack), @zoom.y.clamp(y - slack, y + slack))
+}
+
+// The point is given in shares of the plate, from its top left. The view stops at the plate's edge.
+fn look_at(x: F64, y: F64) {
+  margin = 0.5 / @zoom.scale
+  @zoom = Zoom.new(scale: @zoom.scale, x: x.clamp(margin, 1.0 - margin), y: y.clamp(margin, 1.0 - margin))
+}
+
 pub view Spyglass() {
-  <Zoomable label="The valley" zoom={edit @zoom} most={6.0}><Plate/></Zoomable>
+  <Zoomable label="The valley" zoom={edit @zoom} most={6.0}><Plate on.aim={bring_into_view(value)}/></Zoomable>
 }

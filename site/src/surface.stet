@@ -10,7 +10,8 @@ const bottom_margin = 2 * meter
 // No real pointer has this id.
 const keyboard = -2
 
-pub view Surface() {
+// `on.aim` tells where the keyboard's brush is, whenever that needs to be seen.
+pub view Surface(on.aim: Spot) {
   var nib = Spot { column: 20, height: 100 * meter }
 
   fn steer(event: KeyEvent) {
@@ -28,6 +29,7 @@ pub view Surface() {
     }
 
     studio.extend_stroke(keyboard, @nib)
+    on.aim(@nib)
     event.prevent_default()
     event.stop_propagation()
   }
@@ -44,6 +46,7 @@ pub view Surface() {
     on.pointerup={studio.finish_stroke(event.id)}
     on.pointercancel={lose(event.id)}
     on.keydown={steer(event)}
+    on.keyup={if event.key == "Tab" and studio.brush is not none { on.aim(@nib) }}
     on.blur={lose(keyboard)}
   >
     if studio.gesture is some(gesture) {
