@@ -28,10 +28,16 @@ pub fn Stroke.extend_to(edit self, end: Spot) {
 }
 
 pub fn Stroke.leftmost(self) -> Column {
+  claim every spot in @spots { result <= spot.column }
+  claim any spot in @spots { result == spot.column }
+
   @spots.map(spot => spot.column).min() else panic("a stroke has a spot")
 }
 
 pub fn Stroke.rightmost(self) -> Column {
+  claim every spot in @spots { result >= spot.column }
+  claim any spot in @spots { result == spot.column }
+
   @spots.map(spot => spot.column).max() else panic("a stroke has a spot")
 }
 
