@@ -9,6 +9,25 @@ been tried only in Chromium.
     stet prove
     stet release        # writes the site to site/dist
 
+## Questions for the owner
+
+The brief is silent on each of these, and the claims allow what's built now.
+
+1. **May lines cross or crowd each other?** Now they may. Within about 7 m of each other, one's girder,
+   parapet, tunnel lining or portal can be in the other's way. Two that overlap at exactly one height
+   each get a whole arcade, with one's piers inside the other's arches. Such a track could be refused.
+2. **Should a line above a long open one be all iron?** Now it's one girder, up to 240 m long, and a
+   loose end hangs from a balloon, which is off the plate if the line is near the top. Piers could
+   stand behind the lower line instead, but would look as if they blocked it.
+3. **May a track dive into a river?** Now it becomes a tunnel at the waterline, so a portal stands in
+   midstream with a girder resting on it. Such a track could be refused, or lifted clear.
+4. **Should every stone of an arch show?** Now a hillside may hide a top arch's foot, so the stones that
+   can be seen may be even in number. That's one arch in "Through the peaks", and about 3 in 100 in
+   scribbles. Keeping feet clear would mean flatter arches, more piers or more iron.
+5. **Must a drawing outlast a crash?** Now a browser that's killed can lose its last minute of strokes.
+   Storage's `:unsent` area would prevent that, but saves would have to move there, and an older build
+   would no longer find them.
+
 ## Using it
 
 Drag across the plate with **Ground**, **River** or **Track**, and the works are built as you go.
@@ -60,8 +79,9 @@ These are **proved** too.
 ### Where the proofs stop
 
 They end at the plan, where a pier is a position and an arch is four numbers. They don't say that the
-prices make a handsome bridge. A top arch's feet may be buried in a hillside. Only masonry is kept out
-of a tram's way, so where two lines cross, one's girder is in the way of the other.
+prices make a handsome bridge. Only piers, arches and embankments are kept out of water and out of a
+lower tram's way, and a track at the very same height isn't a lower one. "The land" at the end of a bay
+is any embankment or tunnel. The first four questions above say what that allows.
 
 These are **only tested**.
 
@@ -72,9 +92,11 @@ These are **only tested**.
 - No row of arches could replace a girder even with piers closer than 3 m. A model that shares no
   code with the planner checks that, and the cost, on the 200 rough sites.
 - The caption, the report and the print agree with the plan, and the page plans the scene it shows.
-- Ground and tracks follow the stroke, a river floods no more than it should, the eraser takes just the
-  rivers that are engraved within 3 m of it, and neither the brushes nor the engraver panics.
-- The tram, zooming, the keys, Undo and saving.
+- Ground and tracks follow the stroke, and a river is no wider than its stroke, or than 5 m for a dab.
+- An eraser that touches no track takes just the rivers that are engraved within 3 m of it.
+- Neither the brushes nor the engraver panics.
+- The tram, zooming, the keys, Undo and saving. That includes the earlier drawings, a tab that has
+  missed another's save, and that the keyboard's brush reaches everywhere and stays in view.
 
 These are **checked at run time**.
 
