@@ -38,7 +38,9 @@ pub view Report() {
     if @table.page_count > 1 { <data_table.Footer table={@table}/> }
     <details>
       <summary>"Drawing with the keyboard"</summary>
-      <p>"Tab to the plate. The arrow keys move the brush, finely with Shift, and Space lowers or lifts it."</p>
+      <p>
+        "Tab to the plate. The arrow keys move the brush, finely with Shift, and Space lowers or lifts it."
+      </p>
       <shortcuts.Sheet commands={keys.commands}/>
     </details>
   </section>

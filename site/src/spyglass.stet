@@ -44,9 +44,12 @@ fn bring_into_view(spot: Spot) {
 // The point is given in shares of the plate, from its top left. The view stops at the plate's edge.
 fn look_at(x: F64, y: F64) {
   margin = 0.5 / @zoom.scale
-  @zoom = Zoom.new(scale: @zoom.scale, x: x.clamp(margin, 1.0 - margin), y: y.clamp(margin, 1.0 - margin))
+  @zoom =
+    Zoom.new(scale: @zoom.scale, x: x.clamp(margin, 1.0 - margin), y: y.clamp(margin, 1.0 - margin))
 }
 
 pub view Spyglass() {
-  <Zoomable label="The valley" zoom={edit @zoom} most={6.0}><Plate on.aim={bring_into_view(value)}/></Zoomable>
+  <Zoomable label="The valley" zoom={edit @zoom} most={6.0}>
+    <Plate on.aim={bring_into_view(value)}/>
+  </Zoomable>
 }
