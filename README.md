@@ -9,25 +9,6 @@ been tried only in Chromium.
     stet prove
     stet release        # writes the site to site/dist
 
-## Questions for the owner
-
-The brief is silent on each of these, and the claims allow what's built now.
-
-1. **May lines cross or crowd each other?** Now they may. Within about 7 m of each other, one's girder,
-   parapet, tunnel lining or portal can be in the other's way. Two that overlap at exactly one height
-   each get a whole arcade, with one's piers inside the other's arches. Such a track could be refused.
-2. **Should a line above a long open one be all iron?** Now it's one girder, up to 240 m long, and a
-   loose end hangs from a balloon, which is off the plate if the line is near the top. Piers could
-   stand behind the lower line instead, but would look as if they blocked it.
-3. **May a track dive into a river?** Now it becomes a tunnel at the waterline, so a portal stands in
-   midstream with a girder resting on it. Such a track could be refused, or lifted clear.
-4. **Should every stone of an arch show?** Now a hillside may hide a top arch's foot, so the stones that
-   can be seen may be even in number. That's one arch in "Through the peaks", and about 3 in 100 in
-   scribbles. Keeping feet clear would mean flatter arches, more piers or more iron.
-5. **Must a drawing outlast a crash?** Now a browser that's killed can lose its last minute of strokes.
-   Storage's `:unsent` area would prevent that, but saves would have to move there, and an older build
-   would no longer find them.
-
 ## Using it
 
 Drag across the plate with **Ground**, **River** or **Track**, and the works are built as you go.
@@ -81,7 +62,7 @@ These are **proved** too.
 They end at the plan, where a pier is a position and an arch is four numbers. They don't say that the
 prices make a handsome bridge. Only piers, arches and embankments are kept out of water and out of a
 lower tram's way, and a track at the very same height isn't a lower one. "The land" at the end of a bay
-is any embankment or tunnel. The first four questions above say what that allows.
+is any embankment or tunnel. "Limits" below says what that allows.
 
 These are **only tested**.
 
@@ -102,19 +83,30 @@ These are **checked at run time**.
 
 - A save is checked as it's read. It needs 240 columns of ground and at most six tracks, all on the
   plate, with none too short or too steep. Otherwise the page opens its first sample, and sets the
-  save aside at the next change. Any other save is opened, even if no brush could make it, such as one
-  with a river 1 m wide, and the proofs cover its plan.
+  save aside at the next change. Any other save is opened, and the proofs cover its plan.
+
+## Limits
+
+The owner has settled these.
+
+- Lines may cross and crowd, and none is refused for it. One's girder, parapet or tunnel may be in
+  the other's way, and their trams pass through each other.
+- A line above a long open one is all iron, since all the lines are in one plane and there's no place
+  for its piers.
+- A track may dive into a river, and is a tunnel there.
+- A hillside may hide an arch's foot. The odd number of stones counts the whole ring.
+- A browser that's killed may lose its last minute of strokes. Saves stay where they are, in its local
+  storage.
+- A harmless save that no brush could make still opens, such as one with a river 1 m wide.
 
 ## What the brief left open
 
-- All the lines are in one plane, so a long open line leaves no place for the piers of one above it,
-  which becomes one long girder. For that reason, your first track replaces a sample's tracks.
+- Your first track replaces a sample's tracks, which would leave no place for its piers.
 - Where a track stops and no pier can stand, its last girder hangs from a balloon. At the edge of
   the plate, it's taken to rest on something beyond. A gap that's too low for an arch gets a girder
   too.
 - A stroke is smoothed, and an end within 10 m of a hill or of the edge is carried on to it.
-- There are at most six lines, each at least 10 m long. Lines may cross, and their trams pass
-  through each other.
+- There are at most six lines, each at least 10 m long.
 
 ## The code
 
