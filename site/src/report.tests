@@ -1,8 +1,12 @@
-import test_tabs { css }
+import test_tabs { BrowserTab, css }
 import ./hand { draw, open_blank_plate }
 import ./readback { marks }
 
 with test_tabs
+
+fn rows(tab: BrowserTab) -> List<Text> {
+  tab.texts(css(".report tbody :is(th, td)")).chunks(5).map(row => row.join(" | "))
+}
 
 test "a blank plate says what to do" {
   tab = open_blank_plate()
@@ -22,8 +26,7 @@ test "the caption and the report count what was built" {
     "170 meters of tramway, with 8 arches in 2 tiers, 2 iron girders, 2 embankments and 1 tunnel",
   ]
   expect (marks(tab, "keystone").size, marks(tab, "girder").size) == (8, 2)
-  cells = tab.texts(css(".report tbody :is(th, td)"))
-  expect cells.chunks(5).map(row => row.join(" | ")) == [
+  expect rows(tab) == [
     "Span | 1 | 20 | 60 | Up to 46 m high, with 5 piers and 8 arches",
     "Embankment | 2 | 130 | 20 | Up to 2 m high",
     "Span | 2 | 150 | 30 | Up to 3 m high, with 1 iron girder",
@@ -31,4 +34,20 @@ test "the caption and the report count what was built" {
     "Tunnel | 3 | 90 | 30 | Up to 9 m deep",
     "Span | 4 | 160 | 10 | Up to 77 m high, with 1 iron girder and 2 balloons",
   ]
+}
+
+test "a short line at a long one's height hangs from balloons, and still does after a reload" {
+  set_time_limit(120s)
+  tab = open_blank_plate()
+  draw(tab, "Track", [(0, 60), (239, 60)])
+  draw(tab, "Track", [(40, 60), (200, 60)])
+  for _ in 0..2 {
+    expect tab.texts(css("figcaption"))
+      == ["401 meters of tramway, with 32 arches in 2 tiers and 1 iron girder"]
+    expect rows(tab) == [
+      "Span | 1 | 0 | 240 | Up to 46 m high, with 17 piers and 32 arches",
+      "Span | 2 | 40 | 161 | Up to 46 m high, with 1 iron girder and 2 balloons",
+    ]
+    tab.reload()
+  }
 }

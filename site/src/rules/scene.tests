@@ -1,3 +1,5 @@
+import ./figures { caption, entries }
+import ./presets { Preset }
 import ./track { headroom }
 
 fn plain() -> Scene { Scene { valley: Valley.flat(10 * meter) } }
@@ -92,4 +94,33 @@ test "on high ground, the eraser takes one river and not its neighbor 70 m away"
   expect scene.draw(:eraser, [(122, 8)]) fails Refusal.nothing_to_erase
   scene.draw(:eraser, [(110, 3)])
   expect scene.valley.rivers().map(river => river.from) == [148]
+}
+
+fn level_lines(height: Int, extents: [(Int, Int)]) -> Plan {
+  var scene = Preset.blank.scene()
+  for (first, last) in extents { scene.draw(:track, [(first, height), (last, height)]) }
+  scene.plan()
+}
+
+test "a long line steps over a short one that was drawn earlier at its height" {
+  plan = level_lines(60, [(40, 200), (0, 239)])
+  expect entries(plan)[0].notes == "Up to 46 m high, with 12 piers and 22 arches"
+  [bridge] = plan.lines[1].bridges() else panic("the line is one span")
+  girders = bridge.bays.filter(bay => bay.form is :girder)
+  expect girders.map(bay => (bay.from, bay.to)) == [(37, 204)]
+  expect bridge.piers.has(37) and bridge.piers.has(204)
+  expect bridge.bays[0].form is not :girder and bridge.bays.last()?.form is not some(:girder)
+}
+
+test "a line that's drawn twice is stone the first time, and iron the second" {
+  plan = level_lines(60, [(0, 239), (0, 239)])
+  expect caption(plan) == "480 meters of tramway, with 32 arches in 2 tiers and 1 iron girder"
+  expect entries(plan)[1].notes == "Up to 46 m high, with 1 iron girder"
+}
+
+test "of two low lines at one height, only the earlier is embanked" {
+  plan = level_lines(16, [(0, 239), (40, 200)])
+  expect caption(plan) == "401 meters of tramway, with 1 iron girder and 1 embankment"
+  expect entries(plan).map(entry => (entry.line, entry.notes))
+    == [(1, "Up to 2 m high"), (2, "Up to 2 m high, with 1 iron girder and 2 balloons")]
 }
