@@ -119,6 +119,15 @@ spec fn Bridge.bears_its_stone(self, site: Site, from: Int, to: Int) -> Bool {
   }
 }
 
+// No pier is within 3 m of this column, and each arch that's over it springs above this height.
+pub spec fn Bridge.stays_above(self, height: Int, column: Int) -> Bool {
+  every post in @piers { not (post - 3 <= column < post + 3) } and every bay in @bays {
+    if bay.from <= column < bay.to and bay.form is :stone(top, tiers) {
+      top.crown - top.rise > height and every arch in tiers { arch.crown - arch.rise > height }
+    }
+  }
+}
+
 pub fn Bridge.new(site: Site, from: Post, to: Post) -> Bridge {
   require from < to
   claim never panics

@@ -1,8 +1,10 @@
 // A track with all the works that carry it. This is what the page draws.
 import ./bridge { Bridge }
+import ./grid { columns, meter }
 import ./runs { Run }
 import ./site { Kind, Site }
 import ./track { Track }
+import ./valley { Valley }
 
 pub type Work = tunnel | embankment | span(Bridge)
 
@@ -35,6 +37,21 @@ spec fn Work.kind(self) -> Kind {
     :tunnel => :tunnel
     :embankment => :embankment
     :span(_) => :span
+  }
+}
+
+// Unless a lower tram's way is all underground in this column, there's no embankment in the column,
+// no pier within 3 m of it, and no arch over it that springs from inside that way.
+pub spec fn Line.keeps_clear_of(self, lower: Track, column: Int, valley: Valley) -> Bool {
+  require 0 <= column < columns
+
+  roof = lower.rail(column) + 6 * meter
+  roof <= valley.ground[column] or every stretch in @stretches {
+    match stretch.work {
+      :tunnel => true
+      :embankment => not (stretch.from <= column < stretch.to)
+      :span(bridge) => bridge.stays_above(roof, column)
+    }
   }
 }
 

@@ -54,9 +54,29 @@ pub fn Scene.plan(self) -> Plan {
     result.lines[i].is_sound(Site { valley: result.valley, track: @tracks[i], network: @tracks })
   }
 
+  claim every later in 0..@tracks.size {
+    every earlier in 0..later {
+      one_gives_way(result.lines[earlier], result.lines[later], result.valley)
+    }
+  }
+
   valley = @valley.eroded()
   lines = @tracks.map(track => Line(Site { valley: copy valley, track, network: copy @tracks }))
   Plan { valley, lines }
+}
+
+// Of two lines over the same meter, exactly one is the lower, and the other keeps out of its tram's
+// way. At one height, the lower is the one that was drawn earlier.
+spec fn one_gives_way(earlier: Line, later: Line, valley: Valley) -> Bool {
+  every column in 0..columns {
+    if earlier.track.crosses(column) and later.track.crosses(column) {
+      if earlier.track.rail(column) <= later.track.rail(column) {
+        later.keeps_clear_of(earlier.track, column, valley)
+      } else {
+        earlier.keeps_clear_of(later.track, column, valley)
+      }
+    }
+  }
 }
 
 pub fn Scene.paint(edit self, brush: Brush, stroke: Stroke) {
