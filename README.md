@@ -26,6 +26,9 @@ plan, with no panic or endless loop, and that the plan keeps these rules.
 - **Ground.** It's the ground that was drawn, except that a river cuts its banks back in a fixed
   curve, for 18 m at most. Water is level, and half a meter under its lower bank, or at the bottom of
   the plate if that's nearer.
+- **Lower lines.** Of two lines over the same meter, exactly one is the lower. At exactly one height,
+  that's the one that was drawn earlier. The other's piers, arches and embankments keep out of its
+  tram's way.
 - **Stretches.** Every meter of track is in exactly one, and neighbors differ in kind. It's a tunnel
   if the rails are under the ground or the water, an embankment if they're at most 4 m above dry
   ground with no lower track in the way, and otherwise a span.
@@ -61,8 +64,8 @@ These are **proved** too.
 
 They end at the plan, where a pier is a position and an arch is four numbers. They don't say that the
 prices make a handsome bridge. Only piers, arches and embankments are kept out of water and out of a
-lower tram's way, and a track at the very same height isn't a lower one. "The land" at the end of a bay
-is any embankment or tunnel. "Limits" below says what that allows.
+lower tram's way. "The land" at the end of a bay is any embankment or tunnel. "Limits" below says what
+that allows.
 
 These are **only tested**.
 

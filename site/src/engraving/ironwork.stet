@@ -11,7 +11,9 @@ const truss_height = 5.0
 const highest_bow = 9.0
 
 // A short girder is a riveted plate. A longer one adds a lattice, and the longest curve into a bow.
-pub fn girder(edit pen: Pen, track: Track, bay: Bay, network: [Track]) {
+// `place` says which of the network's tracks it carries.
+pub fn girder(edit pen: Pen, network: [Track], place: Int, bay: Bay) {
+  track = network[place]
   (from, to) = (F64(bay.from), F64(bay.to))
   pen.shape(:girder, band(track, from, to, -deck_depth, 0.35))
   for (x, y) in along(track, from + 0.4, to - 0.4, -0.2, step: 0.8) {
@@ -19,16 +21,19 @@ pub fn girder(edit pen: Pen, track: Track, bay: Bay, network: [Track]) {
   }
 
   if bay.width() <= longest_plate_girder { return }
-  has_bow =
-    bay.width() > longest_lattice and not network.any(other => is_close_above(other, track, bay))
+  has_bow = bay.width() > longest_lattice and not has_line_close_above(network, place, bay)
   bow = if has_bow { min(highest_bow, (to - from) / 10.0) } else { 0.0 }
   truss(edit pen, along(track, from, to, 0.35, step: 3.2 + bow / 4.0), bow)
 }
 
-fn is_close_above(other: Track, track: Track, bay: Bay) -> Bool {
-  for column in bay.from..bay.to {
-    gap = rail_at(other, F64(column)) - rail_at(track, F64(column))
-    if other.crosses(column) and 0.0 < gap < truss_height + highest_bow + 2.0 { return true }
+// Of two lines at one height, the later is above.
+fn has_line_close_above(network: [Track], place: Int, bay: Bay) -> Bool {
+  for other_place, other in network {
+    for column in bay.from..bay.to {
+      gap = rail_at(other, F64(column)) - rail_at(network[place], F64(column))
+      is_above = other.crosses(column) and (gap > 0.0 or (gap == 0.0 and other_place > place))
+      if is_above and gap < truss_height + highest_bow + 2.0 { return true }
+    }
   }
 
   false

@@ -22,12 +22,12 @@ data Pens {
 
 pub fn Works.new(plan: Plan) -> Works {
   var pens = Pens {}
-  for line in plan.lines {
+  for place, line in plan.lines {
     for stretch in line.stretches {
       match stretch.work {
         :tunnel => pens.tunnel(line.track, stretch)
         :embankment => earthworks.embankment(edit pens.piers, plan.valley, line.track, stretch)
-        :span(bridge) => pens.bridge(plan, line.track, bridge)
+        :span(bridge) => pens.bridge(plan, place, bridge)
       }
     }
   }
@@ -50,7 +50,9 @@ fn Pens.tunnel(edit self, track: Track, stretch: Stretch) {
   }
 }
 
-fn Pens.bridge(edit self, plan: Plan, track: Track, bridge: Bridge) {
+fn Pens.bridge(edit self, plan: Plan, place: Int, bridge: Bridge) {
+  network = plan.lines.map(line => line.track)
+  track = network[place]
   for post in bridge.piers {
     masonry.pier(edit @piers, plan.valley, track, post)
     masonry.pilaster(edit @trim, plan.valley, track, post)
@@ -59,7 +61,7 @@ fn Pens.bridge(edit self, plan: Plan, track: Track, bridge: Bridge) {
   for post in bridge.balloons { ironwork.balloon(edit @foreground, track, post) }
   for bay in bridge.bays {
     match bay.form {
-      :girder => ironwork.girder(edit @foreground, track, bay, plan.lines.map(line => line.track))
+      :girder => ironwork.girder(edit @foreground, network, place, bay)
       :stone(top, tiers) => {
         masonry.top_arch(edit @walls, track, bay, top)
         for arch in tiers { masonry.lower_arch(edit @walls, track, bay, arch) }

@@ -2,7 +2,7 @@ import random
 import ../readback { Mark, marks_in, rings }
 import ../rules/grid { Spot }
 import ../rules/line { Line }
-import ../rules/sites { rough_site, tight_site }
+import ../rules/sites { rough_site, shared_site, tight_site }
 import ../rules/scene { Brush, Refusal }
 import ../rules/stroke { Stroke }
 import ./print { print }
@@ -78,7 +78,7 @@ test "each tunnel, embankment, girder, balloon and pier is engraved where it was
 test "no stone is engraved in the water or in a lower tram's way" {
   set_time_limit(120s)
   seed = each(0..200)
-  site = each(rough_site(seed), tight_site(seed))
+  site = each(rough_site(seed), tight_site(seed), shared_site(seed))
   for layer in Works(Plan { valley: site.valley, lines: [Line(site)] }).standing {
     for (x, y) in marks_in(layer.path).flat_map(mark => mark.corners) {
       // A corner that's on a post only touches the columns beside it.
@@ -86,10 +86,11 @@ test "no stone is engraved in the water or in a lower tram's way" {
       column = whole(x)
       ground = meters(site.valley.ground[column])
       expect y > ground or not site.valley.wet[column]
-      for other in site.network {
+      for place, other in site.network {
         if y < ground or not other.crosses(column) { continue }
         rail = other.rail(column)
-        expect rail >= site.track.rail(column) or y <= meters(rail) or y >= meters(rail + 600)
+        is_lower = (rail, place) < (site.track.rail(column), site.place)
+        expect not is_lower or y <= meters(rail) or y >= meters(rail + 600)
       }
     }
   }
@@ -104,6 +105,14 @@ test "a low arch keeps its feet out of the stream that it crosses" {
   for stone in marks(standing, :ring_stone) + marks(standing, :dressed) {
     expect stone.bottom > water
   }
+}
+
+test "of two girders at one height, the earlier gives up its bow to the later" {
+  var scene = Preset.blank.scene()
+  scene.paint(:river, Stroke.through([(60, 14), (159, 14)]))
+  for _ in 0..2 { scene.paint(:track, Stroke.through([(70, 40), (149, 40)])) }
+  chords = marks(Works(scene.plan()).foreground, :chord)
+  expect chords.map(chord => chord.top.round()) == [45.0, 52.0]
 }
 
 fn scribbled(seed: Int) -> Plan {

@@ -55,6 +55,17 @@ pub spec fn Line.keeps_clear_of(self, lower: Track, column: Int, valley: Valley)
   }
 }
 
+pub proof fn sound_line_keeps_clear(line: Line, site: Site, lower: Int, column: Int) {
+  require line.is_sound(site) and 0 <= column < columns and 0 <= lower < site.network.size
+
+  spec other = site.network[lower]
+
+  require other.crosses(column) and other.rail(column) <= site.track.rail(column)
+  require other.rail(column) < site.track.rail(column) or lower < site.place
+
+  claim line.keeps_clear_of(other, column, site.valley)
+}
+
 pub fn Line.new(site: Site) -> Line {
   claim result.is_sound(site)
 

@@ -3,7 +3,7 @@ import json { Json }
 import ./course { course }
 import ./grading { is_climbable, lay_track }
 import ./grid { Column, Height, Spot, columns, meter, nearest_height }
-import ./line { Line }
+import ./line { Line, sound_line_keeps_clear }
 import ./site { Site }
 import ./stroke { Stroke, smoothed }
 import ./track { Track }
@@ -51,7 +51,8 @@ pub fn Scene.plan(self) -> Plan {
   claim terminates
   claim result.valley.is_worn_from(@valley) and result.lines.size == @tracks.size
   claim every i in 0..@tracks.size {
-    result.lines[i].is_sound(Site { valley: result.valley, track: @tracks[i], network: @tracks })
+    site = Site { valley: result.valley, track: @tracks[i], network: @tracks, place: i }
+    result.lines[i].is_sound(site)
   }
 
   claim every later in 0..@tracks.size {
@@ -61,7 +62,24 @@ pub fn Scene.plan(self) -> Plan {
   }
 
   valley = @valley.eroded()
-  lines = @tracks.map(track => Line(Site { valley: copy valley, track, network: copy @tracks }))
+  lines = List.filled_by(@tracks.size, place => {
+    Line(Site { valley: copy valley, track: @tracks[place], network: copy @tracks, place })
+  })
+
+  prove every upper in 0..@tracks.size {
+    every lower in 0..@tracks.size {
+      every column in 0..columns {
+        (under, over) = (@tracks[lower].rail(column), @tracks[upper].rail(column))
+        if @tracks[lower].crosses(column) and (under < over or (under == over and lower < upper)) {
+          lines[upper].keeps_clear_of(@tracks[lower], column, valley)
+        }
+      }
+    }
+  } by {
+    site = Site { valley, track: @tracks[upper], network: @tracks, place: upper }
+    sound_line_keeps_clear(lines[upper], site, lower, column)
+  }
+
   Plan { valley, lines }
 }
 

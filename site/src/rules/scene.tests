@@ -66,11 +66,12 @@ test "after any scribbles, no pier is wet or in a tram's way" (
   }
 
   plan = scene.plan()
-  for line in plan.lines {
+  for place, line in plan.lines {
     for post in line.bridges().flat_map(bridge => bridge.piers) {
       expect not plan.valley.wet[max(0, post - 1)..min(columns, post + 1)].has(true)
-      for other in scene.tracks.filter(track => track.crosses(post)) {
-        is_above = other.rail(post) >= line.track.rail(post)
+      for other_place, other in scene.tracks {
+        if other_place == place or not other.crosses(post) { continue }
+        is_above = (other.rail(post), other_place) > (line.track.rail(post), place)
         expect is_above or other.rail(post) + headroom <= plan.valley.ground[post]
       }
     }

@@ -11,8 +11,10 @@ const footing = 3
 
 pub type Kind = tunnel | embankment | span
 
-// `network` is every track in the valley. It may include `track`, which is never in its own way.
-pub data Site { valley: Valley, track: Track, network: List<Track> }
+// `network` is every track in the valley, in the order of drawing, and `place` is where `track`
+// comes in that order. Of two at one height, the earlier is the lower, so a track is never in its
+// own way.
+pub data Site { valley: Valley, track: Track, network: List<Track>, place: Size }
 
 pub fn Site.ground(self, column: Column) -> Height { @valley.ground[column] }
 
@@ -29,9 +31,9 @@ pub fn Site.obstacle(self, column: Column) -> Int? {
   }
 
   var top: Int? = if @valley.wet[column] { @ground(column) } else { none }
-  for other in @network {
+  for place, other in @network {
     roof = other.rail(column) + headroom
-    is_below = other.crosses(column) and other.rail(column) < @track.rail(column)
+    is_below = other.crosses(column) and (other.rail(column), place) < (@track.rail(column), @place)
     if is_below and roof > @ground(column) { top = max(top else 0, roof) }
   }
 
@@ -42,9 +44,10 @@ pub fn Site.obstacle(self, column: Column) -> Int? {
 // of every tram's way. Only the part above the ground is built, so -1 means "from the ground".
 pub spec fn Site.is_harmless(self, column: Int, bottom: Int) -> Bool {
   ground = @valley.ground[column]
-  (not @valley.wet[column] or bottom >= ground) and every other in @network {
+  (not @valley.wet[column] or bottom >= ground) and every place, other in @network {
     not other.crosses(column)
-      or @track.rail(column) <= other.rail(column)
+      or @track.rail(column) < other.rail(column)
+      or (@track.rail(column) == other.rail(column) and @place <= place)
       or other.rail(column) + 6 * meter <= max(bottom, ground)
   }
 }

@@ -11,7 +11,7 @@ pub fn level_track(from: Column, to: Int, height: Int) -> Track {
 
 // A track over a plain that's 10 m high.
 pub fn over_plain(track: Track) -> Site {
-  Site { valley: Valley.flat(10 * meter), track, network: [track] }
+  Site { valley: Valley.flat(10 * meter), track, network: [track], place: 0 }
 }
 
 // A sloping track over crags, with up to three rivers and three other tracks.
@@ -25,7 +25,19 @@ pub fn rough_site(seed: Int) -> Site {
 
   var network: List<Track> = [any_track(edit rng, columns, 130)]
   for _ in 0..rng.below(4) { network.push(any_track(edit rng, 30, 70)) }
-  Site { valley: valley.eroded(), track: network[0], network }
+  Site { valley: valley.eroded(), track: network[0], network, place: 0 }
+}
+
+// A rough site, with an earlier track and a later one that each run along a part of its own.
+pub fn shared_site(seed: Int) -> Site {
+  var rng = random.new(seed), site = rough_site(seed)
+  for place in [0, site.network.size + 1] {
+    first = rng.below(site.track.rails.size - 9)
+    rails = site.track.rails[first..min(site.track.rails.size, first + 10 + rng.below(20))]
+    site.network.insert(place, Track { from: site.track.from + first, rails })
+  }
+
+  Site { ..site, place: 1 }
 }
 
 // A track that passes so close over a stream or a short line that an arch may only just fit.

@@ -1,6 +1,6 @@
 import ./bridge { Bridge }
 import ./line { Line }
-import ./sites { level_track, over_plain, rough_site }
+import ./sites { level_track, over_plain, rough_site, shared_site }
 
 // A plain model of the choice, written from README.md. It reads only the site's own lists, and
 // shares no price or survey with the program.
@@ -12,9 +12,10 @@ fn hazards(site: Site, column: Int) -> List<Int> {
   own = site.track.rails[(column - site.track.from).clamp(0, site.track.rails.size - 1)]
   var tops = List<Int>()
   if site.valley.wet[column] { tops.push(ground) }
-  for other in site.network {
+  for place, other in site.network {
     height = other.rails.get(column - other.from) else continue
-    if ground - 600 < height < own { tops.push(height + 600) }
+    is_lower = if place < site.place { height <= own } else { height < own }
+    if is_lower and ground - 600 < height { tops.push(height + 600) }
   }
 
   tops
@@ -107,7 +108,8 @@ test "no other set of piers is cheaper" {
 }
 
 test "in rough country, each span is the cheapest, and has iron only where stone can't cross" {
-  site = rough_site(each(0..200))
+  seed = each(0..200)
+  site = each(rough_site(seed), shared_site(seed))
   for stretch in Line(site).stretches {
     :span(bridge) = stretch.work else continue
     (from, to) = (stretch.from, stretch.to)
