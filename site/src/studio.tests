@@ -89,6 +89,25 @@ test "a damaged save gives way to the first plate" {
   expect caption(tab) == usual
 }
 
+const apology = "Your last drawing couldn't be read, so here is a sample."
+
+test "an unreadable save is owned up to at each opening, until it has been set aside" {
+  set_time_limit(120s)
+  tab = open_tab("/")
+  gorge = caption(tab)
+  expect not tab.is_visible(apology)
+  tab.store(:local, "scene", "oops")
+  for _ in 0..2 {
+    tab.reload()
+    expect caption(tab) == gorge and tab.is_visible(apology)
+  }
+
+  draw(tab, "Track", [(40, 100), (89, 100)])
+  expect tab.stored(:local, "scene.unread") == "oops" and not tab.is_visible(apology)
+  tab.reload()
+  expect not tab.is_visible(apology)
+}
+
 // A save that's written by hand, of level ground with one wet column. Heights are in centimeters.
 fn save_of(tracks: [Text], ground: Int = 1400, is_sample: Bool = false) -> Text {
   heights = List.filled(240, "{ground}").join(",")
