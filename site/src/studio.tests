@@ -1,4 +1,4 @@
-import test_tabs { BrowserTab, css, open_tab }
+import test_tabs { BrowserTab, css, open_tab, wait }
 import ./hand { draw, open_blank_plate, open_plate, surface }
 import ./readback { marks }
 import ./rules/presets { Preset }
@@ -142,6 +142,32 @@ test "a save that breaks a rule of the tracks gives way to the first plate, and 
   tab.click("New plate")
   tab.click("A blank plate")
   expect tab.stored(:local, "scene.unread") == save
+}
+
+test "the visitor is told just when a sample has taken a save's place, however late they look" {
+  set_time_limit(120s)
+  tab = open_tab("/")
+  tab.click("Stop the tram")
+  (usual, sound) = (caption(tab), save_of([saved_track(40, 10, 1600)]))
+  save = each(
+    sound,
+    sound[..sound.size / 2],
+    "",
+    "null",
+    "\{}",
+    save_of([]),
+    save_of([], ground: -1),
+    save_of([saved_track(40, 9, 1600)]),
+    save_of([saved_track(40, 10, 13500)], is_sample: true),
+  )
+  tab.store(:local, "scene", save)
+  if each(false, true) {
+    tab.reload()
+    tab.click("Stop the tram")
+  }
+
+  wait(10m)
+  expect tab.is_visible(apology) == (caption(tab) == usual)
 }
 
 test "a save of the shortest and steepest tracks is opened" {
