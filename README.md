@@ -85,8 +85,9 @@ These are **only tested**.
 These are **checked at run time**.
 
 - A save is checked as it's read. It needs 240 columns of ground and at most six tracks, all on the
-  plate, with none too short or too steep. Otherwise the page opens its first sample, and sets the
-  save aside at the next change. Any other save is opened, and the proofs cover its plan.
+  plate, with none too short or too steep. Otherwise the page opens its first sample, and says so at
+  each opening until the next change sets the save aside. Any other save is opened, and the proofs
+  cover its plan.
 
 ## Limits
 

@@ -26,6 +26,14 @@ var history = History<Scene>.new(max_steps: 200)
 live saved = storage.slot("scene", Preset.gorge.scene(), on.outside_change: @history.clear())
 pub live finished = @saved.value
 
+// The next change sets the save aside, which stops this task and so takes its toast away.
+task own_up_to_a_lost_drawing {
+  run while @saved.is_unreadable
+
+  apology = "Your last drawing couldn't be read, so here is a sample."
+  _ = await toasts.show_with_button(apology, "OK", kind: :warning, duration: 0s)
+}
+
 // The drawings that other plates have replaced, newest first. Unlike Undo, these outlast a reload.
 live portfolio = storage.slot("portfolio", List<Scene>())
 pub live earlier_drawings = @portfolio.value
