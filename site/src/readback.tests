@@ -6,6 +6,21 @@ pub data Mark { corners: List<(F64, F64)>, left: F64, right: F64, bottom: F64, t
 
 pub fn Mark.middle(self) -> F64 { (@left + @right) / 2.0 }
 
+// A line from a point inside crosses the outline an odd number of times.
+pub fn Mark.encloses(self, x: F64, y: F64) -> Bool {
+  if not (@left <= x <= @right and @bottom <= y <= @top) { return false }
+
+  var is_inside = false
+  for i, (x1, y1) in @corners {
+    (x2, y2) = @corners[(i + 1) % @corners.size]
+    if (y1 > y) != (y2 > y) and x < x1 + (x2 - x1) * (y - y1) / (y2 - y1) {
+      is_inside = not is_inside
+    }
+  }
+
+  is_inside
+}
+
 pub fn marks(tab: BrowserTab, ink: Str) -> List<Mark> {
   layer = css(".ink-{ink}")
   if tab.count(layer) == 0 { return [] }

@@ -4,22 +4,11 @@ import ../rules/scene { Refusal, Scene }
 import ../rules/sites { rough_site }
 import ../rules/stroke { Stroke }
 
-// A line from a point inside crosses the outline an odd number of times.
-fn encloses(outline: Mark, x: F64, y: F64) -> Bool {
-  var is_inside = false
-  for i, (x1, y1) in outline.corners {
-    (x2, y2) = outline.corners[(i + 1) % outline.corners.size]
-    if (y1 > y) != (y2 > y) and x < mix(x1, x2, (y - y1) / (y2 - y1)) { is_inside = not is_inside }
-  }
-
-  is_inside
-}
-
 // The banks have a corner at each step, but the surface is one long edge, from the last to the
 // first.
 fn is_within(reach: F64, outline: Mark, x: F64, y: F64) -> Bool {
   (first, last) = (outline.corners[0], outline.corners[outline.corners.size - 1])
-  encloses(outline, x, y)
+  outline.encloses(x, y)
     or (first.0 < x < last.0 and outline.top.is_near(y, reach))
     or outline.corners.any(corner => corner.0.is_near(x, reach) and corner.1.is_near(y, reach))
 }

@@ -1,0 +1,38 @@
+// Reads a print back, to find what someone would see at a point. Lengths are in meters.
+import ../readback { Mark, marks_in }
+import ../rules/presets { Preset }
+import ../rules/scene { Brush, Plan }
+import ../rules/stroke { Stroke }
+import ./ink { Ink }
+import ./print { print }
+
+// Every mark but the trams', from the back to the front.
+pub data Picture { marks: List<(Ink, Mark)> }
+
+pub fn Picture.new(plan: Plan) -> Picture {
+  var marks = List<(Ink, Mark)>(), is_tram = false
+  file = print(plan, 0.0)
+  for tag in file.split('<') {
+    if tag.starts_with("g ") or tag.starts_with("/g") { is_tram = tag.starts_with("g ") }
+    if is_tram or not tag.starts_with("path") { continue }
+    [_, path, _, fill, _, stroke, _, width, _] =
+      tag.split('\'').list() else panic("a path has four attributes")
+    ink = Ink.all.first_where(ink => (ink.fill, ink.stroke, "{ink.width}") == (fill, stroke, width))
+    for mark in marks_in(path) { marks.push((ink else panic("a path is in some ink"), mark)) }
+  }
+
+  Picture { marks }
+}
+
+// The wash that's in front at this point. Inks that are only lines don't count.
+pub fn Picture.at(self, x: F64, y: F64) -> Ink {
+  front = @marks.last_where(((ink, mark)) => mark.encloses(x, y) and ink.fill != "none")
+  (front else panic("the point is on the plate")).0
+}
+
+// The plan for some strokes on a blank plate.
+pub fn drawn(strokes: [(Brush, List<(Int, Int)>)]) -> Plan {
+  var scene = Preset.blank.scene()
+  for (brush, points) in strokes { scene.paint(brush, Stroke.through(points)) }
+  scene.plan()
+}
