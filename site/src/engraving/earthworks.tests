@@ -1,5 +1,20 @@
 import ../rules/presets { Preset }
-import ./picture { Picture }
+import ../rules/scene { Plan }
+import ./picture { Picture, grazed }
+
+fn tunnels(plan: Plan) -> List<(Track, Stretch)> {
+  plan.lines.flat_map(line => {
+    line.stretches.filter(stretch => stretch.work is :tunnel).map(tunnel => (line.track, tunnel))
+  })
+}
+
+// The first and last columns of a tunnel, where its track goes on.
+fn openings(track: Track, tunnel: Stretch) -> List<Int> {
+  var found = List<Int>()
+  if track.crosses(tunnel.from - 1) { found.push(tunnel.from) }
+  if track.crosses(tunnel.to) { found.push(tunnel.to - 1) }
+  found
+}
 
 test "all three of the rival companies' portals can be seen" {
   plan = Preset.rivals.scene().plan()
@@ -7,5 +22,17 @@ test "all three of the rival companies' portals can be seen" {
   for (line, x) in [(0, 88.5), (0, 148.5), (1, 219.5)] {
     rail = rail_at(plan.lines[line].track, x)
     for lift in [0.5, 2.5, 4.5] { expect picture.at(x, rail + lift) == :dressed }
+  }
+}
+
+test "every mouth of a tunnel is in plain sight" {
+  set_time_limit(120s)
+  plan = grazed(each(0..60))
+  picture = Picture(plan)
+  for (track, tunnel) in tunnels(plan) {
+    for column in openings(track, tunnel) {
+      x = F64(column) + 0.5
+      for lift in [0.5, 2.5, 4.5] { expect picture.at(x, rail_at(track, x) + lift) == :dressed }
+    }
   }
 }

@@ -1,4 +1,5 @@
 // Reads a print back, to find what someone would see at a point. Lengths are in meters.
+import random
 import ../readback { Mark, marks_in }
 import ../rules/presets { Preset }
 import ../rules/scene { Brush, Plan }
@@ -35,4 +36,25 @@ pub fn drawn(strokes: [(Brush, List<(Int, Int)>)]) -> Plan {
   var scene = Preset.blank.scene()
   for (brush, points) in strokes { scene.paint(brush, Stroke.through(points)) }
   scene.plan()
+}
+
+// Hills, up to two rivers, and up to three tracks that each end within a few meters of the ground.
+// So most have a tunnel that's shallow, short or wet.
+pub fn grazed(seed: Int) -> Plan {
+  var rng = random.new(seed)
+  tallest = 4 + rng.below(90)
+  hills = List.filled_by(8, i => (min(239, 35 * i), 10 + rng.below(tallest)))
+  var strokes: List<(Brush, List<(Int, Int)>)> = [(:ground, hills)]
+  for _ in 0..rng.below(3) {
+    bank = rng.below(200)
+    strokes.push((:river, [(bank, 10), (bank + rng.below(40), 10)]))
+  }
+
+  ground = drawn(strokes).valley.ground
+  for _ in 0..=rng.below(3) {
+    ends: List<Int> = [max(0, rng.below(140) - 30), min(239, 130 + rng.below(140))]
+    strokes.push((:track, ends.map(x => (x, max(2, ground[x] / 100 + rng.below(9) - 4)))))
+  }
+
+  drawn(strokes)
 }

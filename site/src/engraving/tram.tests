@@ -1,5 +1,7 @@
+import ../readback { marks_in }
 import ../rules/presets { Preset }
 import ../rules/sites { over_plain }
+import ./picture { grazed }
 
 test "steam trails behind the tram, and stops in a tunnel" {
   line = Preset.gorge.scene().plan().lines[0]
@@ -19,4 +21,19 @@ test "the mist lies at the lower end" {
   outline = mist(Line(over_plain(track)))[0].path
   first_x = outline[1..].cut(' ').0.to_int() else panic("a path begins with a point")
   expect (first_x - lower_end).abs() < 2500
+}
+
+test "every tram that comes into the open passes through its mist" {
+  for line in grazed(each(0..60)).lines {
+    clouds = mist(line).filter(layer => layer.ink == :cloud).flat_map(layer => marks_in(layer.path))
+    var is_open = false, is_misty = false
+    for column in line.track.from..line.track.to() {
+      if line.is_underground(column) { continue }
+      x = F64(column) + 0.5
+      is_open = true
+      if clouds.any(cloud => cloud.encloses(x, rail_at(line.track, x) + 1.0)) { is_misty = true }
+    }
+
+    expect is_misty == is_open
+  }
 }
