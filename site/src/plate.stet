@@ -1,4 +1,4 @@
-// The picture, as a stack of sheets from the sky to the mist.
+// The picture, as a stack of sheets from the back to the front.
 import ./engraving/landscape { landscape }
 import ./engraving/pen { Layer, view_box }
 import ./engraving/sky { backdrop, valley_mist }
@@ -31,6 +31,7 @@ pub view Plate(on.aim: Spot) {
     <div class="mist" class.thin={studio.gesture is not none}>
       <Sheet><Layers layers={@mist}/></Sheet>
     </div>
+    <Sheet><Layers layers={@built.above_mist}/></Sheet>
     <Surface on.aim={on.aim(value)}/>
   </div>
 }

@@ -1,5 +1,5 @@
-import test_tabs
-import ./hand { draw, open_blank_plate }
+import test_tabs { BrowserTab, css, open_tab }
+import ./hand { draw, open_blank_plate, open_plate }
 import ./readback { marks }
 
 with test_tabs
@@ -25,4 +25,32 @@ test "piers go from the ground to the rails, with a keystone midway in each tier
 
   keystones = marks(tab, "keystone").map(mark => (mark.middle().round_to(1), mark.bottom.round()))
   expect keystones == [(27.5, 58.0), (27.5, 38.0), (42.5, 58.0), (42.5, 38.0)]
+}
+
+// The paths on one of the page's sheets, from the back to the front. A tram's aren't among them.
+fn paths_on(tab: BrowserTab, sheet: Str) -> List<Text> {
+  List.filled_by(tab.count(css("{sheet} > path")), at => {
+    tab.attribute(css("{sheet} > path:nth-of-type({at + 1})"), "d") else panic("a layer has a path")
+  })
+}
+
+// The engraving's own tests look at the print, and this carries what they find over to the page.
+test "the page has the print's layers, in the same order" {
+  set_time_limit(120s)
+  tab = open_tab("/")
+  open_plate(tab, "Rival companies")
+  tab.click("Save a print")
+  var shown = List<Text>(), printed = List<Text>()
+  for place in 1..=tab.count(css(".plate > *")) {
+    sheet = ".plate > :nth-child({place})"
+    shown += paths_on(tab, sheet) + paths_on(tab, "{sheet} > svg")
+  }
+
+  file = tab.downloads()[0].text()
+  for piece in file.split_text("<g ") {
+    outside_trams = piece.cut_text("</g>").1 else piece
+    for tag in outside_trams.split_text("<path d='").list()[1..] { printed.push(tag.cut('\'').0) }
+  }
+
+  expect shown.size > 100 and shown == printed
 }

@@ -12,7 +12,8 @@ import ./works { Works }
 pub fn print(plan: Plan, seconds: F64) -> Text {
   built = Works(plan)
   behind = paths(backdrop() + built.standing + landscape(plan.valley) + built.buried)
-  in_front = paths(built.foreground + valley_mist() + plan.lines.flat_map(line => tram.mist(line)))
+  mist = valley_mist() + plan.lines.flat_map(line => tram.mist(line))
+  in_front = paths(built.foreground + mist + built.above_mist)
   var trams = List<Html>()
   for line in plan.lines {
     trams.push(

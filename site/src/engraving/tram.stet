@@ -3,6 +3,7 @@ import math { pi }
 import ../rules/grid { sky_height }
 import ../rules/journey { climbs_rightward, tram_length, tram_position }
 import ../rules/line { Line }
+import ../rules/runs { runs }
 import ../rules/track { Track }
 import ./clouds { cloud }
 import ./deck { rail_at }
@@ -86,12 +87,23 @@ pub fn steam(line: Line, seconds: F64) -> List<Puff> {
   puffs
 }
 
-// Mist lies where a line first comes into the open. A line that's all tunnel has none.
+// Mist lies where a line first comes into the open. If that's out of a tunnel, it lies just clear
+// of the mouth, or else midway to the next one. A line that's all tunnel has none.
 pub fn mist(line: Line) -> List<Layer> {
-  open = line.stretches.filter(stretch => stretch.work is not :tunnel)
+  track = line.track
+  is_open = List.filled_by(track.rails.size, at => not line.is_underground(track.from + at))
+  open = runs(is_open, start: track.from).filter(run => run.kind)
   first = open.first() else return []
   last = open[open.size - 1]
-  x = F64(if climbs_rightward(line.track) { first.from + 5 } else { last.to - 5 })
   reach = min(21.0, 7.0 + F64(last.to - first.from) / 10.0)
-  cloud((x, rail_at(line.track, x) - 2.5), reach, 5.0 + reach / 3.0, 5)
+
+  (run, start, inward) = if climbs_rightward(track) {
+    (first, first.from, 1.0)
+  } else {
+    (last, last.to, -1.0)
+  }
+
+  is_at_mouth = track.from < start < track.to()
+  x = F64(start) + inward * min(if is_at_mouth { reach } else { 5.0 }, F64(run.to - run.from) / 2.0)
+  cloud((x, rail_at(track, x) - 2.5), reach, 5.0 + reach / 3.0, 5)
 }

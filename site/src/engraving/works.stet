@@ -8,8 +8,14 @@ import ./ironwork
 import ./masonry
 import ./pen { Layer, Pen }
 
-// The ground is printed over `standing`, and the trams run between `buried` and `foreground`.
-pub data Works { standing: List<Layer>, buried: List<Layer>, foreground: List<Layer> }
+// From the back to the front. The ground is printed over `standing`, the trams run between `buried`
+// and `foreground`, and the mist drifts over all but the last.
+pub data Works {
+  standing: List<Layer>,
+  buried: List<Layer>,
+  foreground: List<Layer>,
+  above_mist: List<Layer>,
+}
 
 // One pen for each pass, from the back to the front.
 data Pens {
@@ -18,6 +24,7 @@ data Pens {
   trim: Pen = Pen(),
   buried: Pen = Pen(),
   foreground: Pen = Pen(),
+  above_mist: Pen = Pen(),
 }
 
 pub fn Works.new(plan: Plan) -> Works {
@@ -36,17 +43,18 @@ pub fn Works.new(plan: Plan) -> Works {
     standing: pens.piers.layers() + pens.walls.layers() + pens.trim.layers(),
     buried: pens.buried.layers(),
     foreground: pens.foreground.layers(),
+    above_mist: pens.above_mist.layers(),
   }
 }
 
 fn Pens.tunnel(edit self, track: Track, stretch: Stretch) {
   earthworks.tunnel(edit @buried, track, stretch)
   if stretch.from > track.from {
-    earthworks.portal(edit @foreground, track, F64(stretch.from) + 0.5)
+    earthworks.portal(edit @above_mist, track, F64(stretch.from) + 0.5)
   }
 
   if stretch.to < track.to() {
-    earthworks.portal(edit @foreground, track, F64(stretch.to) - 0.5)
+    earthworks.portal(edit @above_mist, track, F64(stretch.to) - 0.5)
   }
 }
 
