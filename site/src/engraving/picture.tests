@@ -25,6 +25,10 @@ pub fn Picture.new(plan: Plan) -> Picture {
   Picture { marks }
 }
 
+pub fn Picture.marks_of(self, wanted: Ink) -> List<Mark> {
+  @marks.filter_map(((ink, mark)) => if ink == wanted { mark } else { none })
+}
+
 // The wash that's in front at this point. Inks that are only lines don't count.
 pub fn Picture.at(self, x: F64, y: F64) -> Ink {
   front = @marks.last_where(((ink, mark)) => mark.encloses(x, y) and ink.fill != "none")
