@@ -89,6 +89,18 @@ These are **checked at run time**.
   each opening until the next change sets the save aside. Any other save is opened, and the proofs
   cover its plan.
 
+## The picture
+
+These rules change only the picture, on the page and in the print. They're **only tested**, by reading
+the print back, and the page is tested to have the print's layers in the same order.
+
+- **Ironwork.** For rails up to 128 m, which is as high as a brush goes, every girder and balloon is
+  whole on the plate. A bow is lowered, a tether is shortened to as little as 1 m, and then a balloon
+  shrinks, each only as far as is needed. A balloon also shrinks to clear a side of the plate. One
+  that's been reduced is printed in front of the mist.
+- **Mist.** None hides a portal. A line's own mist lies where it first comes into the open, so that its
+  tram climbs out of it, and is moved clear of the mouth if there's room.
+
 ## Limits
 
 The owner has settled these.

@@ -66,7 +66,13 @@ fn Pens.bridge(edit self, plan: Plan, place: Int, bridge: Bridge) {
     masonry.pilaster(edit @trim, plan.valley, track, post)
   }
 
-  for post in bridge.balloons { ironwork.balloon(edit @foreground, track, post) }
+  for post in bridge.balloons {
+    // A reduced balloon may be low enough, or small enough, to be lost in its line's mist.
+    balloon = ironwork.Balloon(track, post)
+    edit pen = if balloon.is_reduced() { @above_mist } else { @foreground }
+    balloon.engrave(edit pen)
+  }
+
   for bay in bridge.bays {
     match bay.form {
       :girder => ironwork.girder(edit @foreground, network, place, bay)

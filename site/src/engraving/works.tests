@@ -66,7 +66,8 @@ test "each tunnel, embankment, girder, balloon and pier is engraved where it was
   girders = bridges.flat_map(bridge => bridge.bays).filter(bay => bay.form is :girder)
   balloons = bridges.flat_map(bridge => bridge.balloons)
   expect extents(built.foreground, :girder) == girders.map(bay => (F64(bay.from), F64(bay.to)))
-  expect extents(built.foreground, :tether) == balloons.map(post => (F64(post), F64(post)))
+  expect extents(built.foreground + built.above_mist, :tether).sorted()
+    == balloons.sorted().map(post => (F64(post), F64(post)))
 
   piers = bridges.flat_map(bridge => bridge.piers).map(post => F64(post))
   pilasters = marks(built.standing, :pilaster).map(mark => mark.middle().round())
