@@ -36,3 +36,12 @@ test "every mouth of a tunnel is in plain sight" {
     }
   }
 }
+
+test "no fir shows through the rival companies' lower tunnel" {
+  plan = Preset.rivals.scene().plan()
+  picture = Picture(plan)
+  for column in 200..230 {
+    x = F64(column) + 0.5
+    expect not picture.showing_at(x, rail_at(plan.lines[0].track, x) + 2.0).has(:fir)
+  }
+}

@@ -35,6 +35,22 @@ pub fn Picture.at(self, x: F64, y: F64) -> Ink {
   (front else panic("the point is on the plate")).0
 }
 
+// The inks that show at this point, from the front to the first that nothing shows through. A line
+// counts if the point is within its bounds.
+pub fn Picture.showing_at(self, x: F64, y: F64) -> List<Ink> {
+  var showing = List<Ink>()
+  for (ink, mark) in reverse @marks {
+    if ink.fill == "none" {
+      if mark.left <= x <= mark.right and mark.bottom <= y <= mark.top { showing.push(ink) }
+    } else if mark.encloses(x, y) {
+      showing.push(ink)
+      if ink.fill.size == "#rrggbb".size { return showing }
+    }
+  }
+
+  showing
+}
+
 // The plan for some strokes on a blank plate.
 pub fn drawn(strokes: [(Brush, List<(Int, Int)>)]) -> Plan {
   var scene = Preset.blank.scene()
