@@ -1,5 +1,6 @@
 import ../rules/presets { Preset }
 import ../rules/scene { Plan }
+import ./ink { Ink }
 import ./picture { Picture, grazed }
 
 fn tunnels(plan: Plan) -> List<(Track, Stretch)> {
@@ -43,5 +44,19 @@ test "no fir shows through the rival companies' lower tunnel" {
   for column in 200..230 {
     x = F64(column) + 0.5
     expect not picture.showing_at(x, rail_at(plan.lines[0].track, x) + 2.0).has(:fir)
+  }
+}
+
+test "nothing of the landscape or the sky shows inside any tunnel" {
+  set_time_limit(120s)
+  plan = grazed(each(0..60))
+  picture = Picture(plan)
+  for (track, tunnel) in tunnels(plan) {
+    for column in tunnel.from..tunnel.to by 3 {
+      (x, lift) = (F64(column) + 0.5, 0.3 + F64(column % 5))
+
+      // The inks of the sky and the landscape are the ones that come before an embankment's.
+      expect picture.showing_at(x, rail_at(track, x) + lift).all(ink => Int(ink) >= Int(Ink.bank))
+    }
   }
 }
