@@ -98,6 +98,7 @@ the print back, and the page is tested to have the print's layers in the same or
   whole on the plate. A bow is lowered, a tether is shortened to as little as 1 m, and then a balloon
   shrinks, each only as far as is needed. A balloon also shrinks to clear a side of the plate. One
   that's been reduced is printed in front of the mist.
+- **Tunnels.** Each is cut open to show its tram, and no fir, hatching or ripple shows through it.
 - **Mist.** None hides a portal. A line's own mist lies where it first comes into the open, so that its
   tram climbs out of it, and is moved clear of the mouth if there's room.
 

@@ -15,7 +15,7 @@ pub table Ink | fill: Literal | stroke: Literal | width: Int {
   fir         | "#66744c"     | "#262a1c"       | 10
   fir_shade   | "#2b3322"     | "none"          | 0
   bank        | "#d8bf93"     | "#2e261e"       | 14
-  bore        | "#3a3128a6"   | "#2e261e"       | 14
+  bore        | "#5f5647"     | "#2e261e"       | 14
   flank       | "#7d6c55"     | "#2e261e"       | 12
   flank_joint | "none"        | "#2e261e"       | 15
   pale_stone  | "#f0e0be"     | "#54442f"       | 7
