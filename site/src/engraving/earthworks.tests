@@ -1,7 +1,8 @@
+import ../rules/figures { caption }
 import ../rules/presets { Preset }
 import ../rules/scene { Plan }
 import ./ink { Ink }
-import ./picture { Picture, grazed }
+import ./picture { Picture, drawn, grazed }
 
 fn tunnels(plan: Plan) -> List<(Track, Stretch)> {
   plan.lines.flat_map(line => {
@@ -59,4 +60,26 @@ test "nothing of the landscape or the sky shows inside any tunnel" {
       expect picture.showing_at(x, rail_at(track, x) + lift).all(ink => Int(ink) >= Int(Ink.bank))
     }
   }
+}
+
+// A picture tells inks apart by their colors, so all ironwork is read back as a girder.
+const iron = Ink.girder
+
+test "a track that dives into a river has a collar, and is an iron tube as far as the bank" {
+  plan = drawn([(:river, [(80, 14), (160, 14)]), (:track, [(0, 37), (200, 3)])])
+  expect caption(plan) == "201 meters of tramway, with 8 arches, 1 iron girder and 1 tunnel"
+  [(track, tunnel)] = tunnels(plan) else panic("there's one tunnel")
+  expect tunnel.from == 139
+
+  picture = Picture(plan)
+  for lift in [0.5, 2.5, 4.5] {
+    expect picture.at(139.5, rail_at(track, 139.5) + lift) == iron
+  }
+
+  for (x, lining) in [(145.0, iron), (160.9, iron), (161.1, :dressed), (190.0, :dressed)] {
+    for lift in [-0.6, 5.3] { expect picture.at(x, rail_at(track, x) + lift) == lining }
+  }
+
+  expect picture.marks_of(:dressed).all(stone => stone.right <= 80.0 or stone.left >= 161.0)
+  expect picture.marks_of(:rivet).count(rivet => 141.0 < rivet.left < 161.0) > 40
 }
