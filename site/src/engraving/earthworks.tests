@@ -1,8 +1,28 @@
+import ../readback { marks_in }
 import ../rules/figures { caption }
+import ../rules/line { Line }
 import ../rules/presets { Preset }
 import ../rules/scene { Plan }
 import ./ink { Ink }
+import ./noise { whole }
+import ./works { Works }
 import ./picture { Picture, drawn, grazed }
+
+// A picture tells inks apart by their colors, so all ironwork is read back as a girder.
+const iron = Ink.girder
+
+fn is_wet(plan: Plan, left: Int, right: Int) -> Bool {
+  plan.valley.wet[left.clamp(0, 240)..right.clamp(0, 240)].has(true)
+}
+
+// Each tunnel of a valley, as if nothing else had been built there.
+fn lone_tunnels(seed: Int) -> List<Plan> {
+  plan = grazed(seed)
+  tunnels(plan).map(((track, tunnel)) => Plan {
+    valley: plan.valley,
+    lines: [Line { track, stretches: [tunnel] }],
+  })
+}
 
 fn tunnels(plan: Plan) -> List<(Track, Stretch)> {
   plan.lines.flat_map(line => {
@@ -27,14 +47,17 @@ test "all three of the rival companies' portals can be seen" {
   }
 }
 
-test "every mouth of a tunnel is in plain sight" {
+test "every mouth is in plain sight, and is iron just if a portal would reach a river" {
   set_time_limit(120s)
   plan = grazed(each(0..60))
   picture = Picture(plan)
   for (track, tunnel) in tunnels(plan) {
     for column in openings(track, tunnel) {
       x = F64(column) + 0.5
-      for lift in [0.5, 2.5, 4.5] { expect picture.at(x, rail_at(track, x) + lift) == :dressed }
+      is_iron = is_wet(plan, column - 1, column + 2)
+      for lift in [0.5, 2.5, 4.5] {
+        expect picture.at(x, rail_at(track, x) + lift) == if is_iron { iron } else { :dressed }
+      }
     }
   }
 }
@@ -62,9 +85,6 @@ test "nothing of the landscape or the sky shows inside any tunnel" {
   }
 }
 
-// A picture tells inks apart by their colors, so all ironwork is read back as a girder.
-const iron = Ink.girder
-
 test "a track that dives into a river has a collar, and is an iron tube as far as the bank" {
   plan = drawn([(:river, [(80, 14), (160, 14)]), (:track, [(0, 37), (200, 3)])])
   expect caption(plan) == "201 meters of tramway, with 8 arches, 1 iron girder and 1 tunnel"
@@ -82,4 +102,27 @@ test "a track that dives into a river has a collar, and is an iron tube as far a
 
   expect picture.marks_of(:dressed).all(stone => stone.right <= 80.0 or stone.left >= 161.0)
   expect picture.marks_of(:rivet).count(rivet => 141.0 < rivet.left < 161.0) > 40
+}
+
+test "a tunnel has no stone in a river's columns, and has an iron roof and floor there" {
+  set_time_limit(120s)
+  for plan in lone_tunnels(each(0..200)) {
+    built = Works(plan)
+    layers = built.buried + built.foreground + built.above_mist
+    stones = layers.filter(layer => layer.ink == :dressed).flat_map(layer => marks_in(layer.path))
+    for stone in stones {
+      expect not is_wet(plan, whole(stone.left), whole(stone.right.ceil()))
+    }
+
+    plates =
+      layers.filter(layer => layer.ink.fill == iron.fill).flat_map(layer => marks_in(layer.path))
+    (track, tunnel) = tunnels(plan)[0]
+    for column in tunnel.from + 1..tunnel.to - 1 {
+      x = F64(column) + 0.5
+      for lift in [-0.35, 5.05] {
+        y = rail_at(track, x) + lift
+        expect plates.any(plate => plate.encloses(x, y)) == plan.valley.wet[column]
+      }
+    }
+  }
 }
