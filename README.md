@@ -58,6 +58,8 @@ These are **proved** too.
   sample's, and no stroke turns your drawing back into a sample.
 - A river floods every meter that its stroke crosses, and dries none. The eraser takes just the tracks
   that it comes within 3 m of.
+- The engraver chooses iron for just those meters of a tunnel that are in a river's columns, and a
+  collar for just those mouths whose portal would reach them. Drawing what it chose is only tested.
 - The engraver cuts just the planned number of stones for an arch's ring.
 
 ### Where the proofs stop
@@ -98,8 +100,10 @@ the print back, and the page is tested to have the print's layers in the same or
   whole on the plate. A bow is lowered, a tether is shortened to as little as 1 m, and then a balloon
   shrinks, each only as far as is needed. A balloon also shrinks to clear a side of the plate. One
   that's been reduced is printed in front of the mist.
-- **Tunnels.** Each is cut open to show its tram, and no fir, hatching or ripple shows through it.
-- **Mist.** None hides a portal. A line's own mist lies where it first comes into the open, so that its
+- **Tunnels.** Each is cut open to show its tram, and no fir, hatching or ripple shows through it. In a
+  river's columns it's a riveted iron tube, and elsewhere it's lined with stone. A mouth has a stone
+  portal, which is 3 m wide, or an iron collar if that would reach a river's columns.
+- **Mist.** None hides a portal or a collar. A line's own mist lies where it first comes into the open, so that its
   tram climbs out of it, and is moved clear of the mouth if there's room.
 
 ## Limits

@@ -33,6 +33,7 @@ pub table Ink | fill: Literal | stroke: Literal | width: Int {
   strut       | "none"        | "#3a2b27"       | 20
   chord       | "none"        | "#5a2f27"       | 60
   girder      | "#743a2e"     | "#2e261e"       | 12
+  tube        | "#743a2e"     | "#2e261e"       | 12
   rivet       | "#e0bb97"     | "none"          | 0
   soot        | "#2e261e"     | "none"          | 0
   tether      | "none"        | "#2e261e"       | 24

@@ -27,14 +27,17 @@ pub fn girder(edit pen: Pen, network: [Track], place: Int, bay: Bay) {
   track = network[place]
   (from, to) = (F64(bay.from), F64(bay.to))
   pen.shape(:girder, band(track, from, to, -deck_depth, 0.35))
-  for (x, y) in along(track, from + 0.4, to - 0.4, -0.2, step: 0.8) {
-    pen.box(:rivet, x - 0.1, y - 0.1, x + 0.1, y + 0.1)
-  }
+  for point in along(track, from + 0.4, to - 0.4, -0.2, step: 0.8) { rivet(edit pen, point) }
 
   if bay.width() <= longest_plate_girder { return }
   has_bow = bay.width() > longest_lattice and not has_line_close_above(network, place, bay)
   bow = if has_bow { min(highest_bow, (to - from) / 10.0) } else { 0.0 }
   truss(edit pen, along(track, from, to, 0.35, step: 3.2 + bow / 4.0), bow)
+}
+
+pub fn rivet(edit pen: Pen, center: Point) {
+  (x, y) = center
+  pen.box(:rivet, x - 0.1, y - 0.1, x + 0.1, y + 0.1)
 }
 
 // Of two lines at one height, the later is above.

@@ -3,6 +3,8 @@ import ../rules/bridge { Bridge }
 import ../rules/line { Stretch }
 import ../rules/scene { Plan }
 import ../rules/track { Track }
+import ../rules/tunnel { mouths }
+import ../rules/valley { Valley }
 import ./earthworks
 import ./ironwork
 import ./masonry
@@ -32,7 +34,7 @@ pub fn Works.new(plan: Plan) -> Works {
   for place, line in plan.lines {
     for stretch in line.stretches {
       match stretch.work {
-        :tunnel => pens.tunnel(line.track, stretch)
+        :tunnel => pens.tunnel(plan.valley, line.track, stretch)
         :embankment => earthworks.embankment(edit pens.piers, plan.valley, line.track, stretch)
         :span(bridge) => pens.bridge(plan, place, bridge)
       }
@@ -47,15 +49,9 @@ pub fn Works.new(plan: Plan) -> Works {
   }
 }
 
-fn Pens.tunnel(edit self, track: Track, stretch: Stretch) {
-  earthworks.tunnel(edit @buried, track, stretch)
-  if stretch.from > track.from {
-    earthworks.portal(edit @above_mist, track, F64(stretch.from) + 0.5)
-  }
-
-  if stretch.to < track.to() {
-    earthworks.portal(edit @above_mist, track, F64(stretch.to) - 0.5)
-  }
+fn Pens.tunnel(edit self, valley: Valley, track: Track, stretch: Stretch) {
+  earthworks.tunnel(edit @buried, valley, track, stretch)
+  for mouth in mouths(valley, track, stretch) { earthworks.mouth(edit @above_mist, track, mouth) }
 }
 
 fn Pens.bridge(edit self, plan: Plan, place: Int, bridge: Bridge) {
