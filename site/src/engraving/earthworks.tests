@@ -1,33 +1,17 @@
 import ../readback { marks_in }
 import ../rules/figures { caption }
-import ../rules/line { Line }
 import ../rules/presets { Preset }
 import ../rules/scene { Plan }
 import ./ink { Ink }
 import ./noise { whole }
 import ./works { Works }
-import ./picture { Picture, drawn, grazed }
+import ./picture { Picture, drawn, grazed, lone_tunnels, tunnels }
 
 // A picture tells inks apart by their colors, so all ironwork is read back as a girder.
 const iron = Ink.girder
 
 fn is_wet(plan: Plan, left: Int, right: Int) -> Bool {
   plan.valley.wet[left.clamp(0, 240)..right.clamp(0, 240)].has(true)
-}
-
-// Each tunnel of a valley, as if nothing else had been built there.
-fn lone_tunnels(seed: Int) -> List<Plan> {
-  plan = grazed(seed)
-  tunnels(plan).map(((track, tunnel)) => Plan {
-    valley: plan.valley,
-    lines: [Line { track, stretches: [tunnel] }],
-  })
-}
-
-fn tunnels(plan: Plan) -> List<(Track, Stretch)> {
-  plan.lines.flat_map(line => {
-    line.stretches.filter(stretch => stretch.work is :tunnel).map(tunnel => (line.track, tunnel))
-  })
 }
 
 // The first and last columns of a tunnel, where its track goes on.
@@ -106,7 +90,7 @@ test "a track that dives into a river has a collar, and is an iron tube as far a
 
 test "a tunnel has no stone in a river's columns, and has an iron roof and floor there" {
   set_time_limit(120s)
-  for plan in lone_tunnels(each(0..200)) {
+  for plan in lone_tunnels(grazed(each(0..200))) {
     built = Works(plan)
     layers = built.buried + built.foreground + built.above_mist
     stones = layers.filter(layer => layer.ink == :dressed).flat_map(layer => marks_in(layer.path))

@@ -1,9 +1,11 @@
 // Reads a print back, to find what someone would see at a point. Lengths are in meters.
 import random
 import ../readback { Mark, marks_in }
+import ../rules/line { Line, Stretch }
 import ../rules/presets { Preset }
 import ../rules/scene { Brush, Plan }
 import ../rules/stroke { Stroke }
+import ../rules/track { Track }
 import ./ink { Ink }
 import ./print { print }
 
@@ -77,4 +79,18 @@ pub fn grazed(seed: Int) -> Plan {
   }
 
   drawn(strokes)
+}
+
+pub fn tunnels(plan: Plan) -> List<(Track, Stretch)> {
+  plan.lines.flat_map(line => {
+    line.stretches.filter(stretch => stretch.work is :tunnel).map(tunnel => (line.track, tunnel))
+  })
+}
+
+// Each tunnel, as if nothing else had been built in its valley.
+pub fn lone_tunnels(plan: Plan) -> List<Plan> {
+  tunnels(plan).map(((track, tunnel)) => Plan {
+    valley: plan.valley,
+    lines: [Line { track, stretches: [tunnel] }],
+  })
 }
