@@ -1,6 +1,10 @@
+import ../readback { Mark }
+import ../rules/course { ground_at }
 import ../rules/figures { entries }
+import ./deck { rail_at }
 import ./ink { Ink }
-import ./picture { Picture, drawn }
+import ./noise { whole }
+import ./picture { Picture, drawn, grazed, lone_tunnels, tunnels }
 
 fn is_earth(ink: Ink) -> Bool { ink is :earth | :earth_shade }
 
@@ -16,4 +20,54 @@ test "a tunnel that's a meter under a plain has earth over it from edge to edge"
     expect is_earth(picture.at(x, 18.5)) and is_earth(picture.at(x, 19.2))
     expect not is_earth(picture.at(x, 19.6)) and picture.at(x, 15.0) == :bore
   }
+}
+
+// The hill's outline goes round the bottom of the plate, and a heap's doesn't.
+fn is_heap(ink: Ink, mark: Mark) -> Bool { ink == :earth and mark.bottom > -2.0 }
+
+test "about a meter of earth lies on every bare roof on dry ground, and ends at the portals" {
+  set_time_limit(120s)
+  for plan in lone_tunnels(grazed(each(0..80))) {
+    (track, tunnel) = tunnels(plan)[0]
+    heaps = Picture(plan).marks_of(:earth).filter(mark => is_heap(:earth, mark))
+    var is_bare = false
+    for column in tunnel.from..tunnel.to {
+      x = F64(column) + 0.5
+      roof = rail_at(track, x) + 5.4
+      if plan.valley.wet[column] or ground_at(plan.valley, x) >= roof { continue }
+      is_bare = true
+
+      // It's rounded off at a portal or a river.
+      is_at_end = [column - 1, column + 1].any(next => {
+        plan.valley.wet.get(next) == true
+          or (track.crosses(next) and not (tunnel.from <= next < tunnel.to))
+      })
+
+      expect heaps.any(heap => heap.encloses(x, roof + if is_at_end { 0.4 } else { 0.8 }))
+      expect not heaps.any(heap => heap.encloses(x, roof + 1.2))
+    }
+
+    expect is_bare or heaps.is_empty()
+    for heap in heaps {
+      expect heap.left >= F64(tunnel.from) or not track.crosses(tunnel.from - 1)
+      expect heap.right <= F64(tunnel.to) or not track.crosses(tunnel.to)
+      covered = plan.valley.wet[max(0, whole(heap.left))..min(240, whole(heap.right.ceil()))]
+      expect not covered.has(true)
+
+      // Each end is in the hill, off the plate, or down on the roof.
+      for (x, y) in [heap.corners[0], heap.corners[heap.corners.size - 3]] {
+        is_on_roof = x == x.floor() and y <= rail_at(track, x) + 5.41
+        expect y <= ground_at(plan.valley, x) + 0.01 or x < 0.0 or x > 240.0 or is_on_roof
+      }
+    }
+  }
+}
+
+test "every heap is printed behind all the works, and so behind the trams" {
+  set_time_limit(120s)
+  marks = Picture(grazed(each(0..40))).marks
+  first_work = marks.find_where(((ink, _)) => Int(Ink.bank) <= Int(ink) < Int(Ink.cloud))
+  expect not marks[(first_work else panic("there's a line"))..].any(
+    ((ink, mark)) => is_heap(ink, mark)
+  )
 }
