@@ -103,6 +103,9 @@ the print back, and the page is tested to have the print's layers in the same or
 - **Tunnels.** Each is cut open to show its tram, and no fir, hatching or ripple shows through it. In a
   river's columns it's a riveted iron tube, and elsewhere it's lined with stone. A mouth has a stone
   portal, which is 3 m wide, or an iron collar if that would reach a river's columns.
+- **Heaps.** Wherever dry ground doesn't cover a tunnel's roof, which is 5.4 m above its rails, about
+  a meter of earth does. The heap runs into the hill, ends at a portal or a river, and slopes down past
+  the end of a track. It's behind every line's works and tram.
 - **Mist.** None hides a portal or a collar. A line's own mist lies where it first comes into the open, so that its
   tram climbs out of it, and is moved clear of the mouth if there's room.
 

@@ -21,7 +21,10 @@ live mist = valley_mist() + studio.plan.lines.flat_map(line => tram.mist(line))
 pub view Plate(on.aim: Spot) {
   <div class="plate" class.still={not traffic.is_running}>
     <Sheet><Layers layers={backdrop()}/></Sheet>
-    <Sheet><Layers layers={@built.standing}/></Sheet>
+    <Sheet>
+      <Layers layers={@built.mounds}/>
+      <Layers layers={@built.standing}/>
+    </Sheet>
     <Sheet><Layers layers={@ground}/></Sheet>
     <Sheet><Layers layers={@built.buried}/></Sheet>
     <Sheet>

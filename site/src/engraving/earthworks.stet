@@ -12,7 +12,7 @@ import ./pen { Pen, mix }
 const bore_height = 4.7
 
 // How far the top of a tunnel's lining is above its rails.
-const roof_height = bore_height + deck_depth
+pub const roof_height = bore_height + deck_depth
 
 pub fn embankment(edit pen: Pen, valley: Valley, track: Track, stretch: Stretch) {
   (from, to) = (F64(stretch.from), F64(stretch.to))

@@ -11,7 +11,7 @@ import ./works { Works }
 // `seconds` places the trams.
 pub fn print(plan: Plan, seconds: F64) -> Text {
   built = Works(plan)
-  behind = paths(backdrop() + built.standing + landscape(plan.valley) + built.buried)
+  behind = paths(backdrop() + built.mounds + built.standing + landscape(plan.valley) + built.buried)
   mist = valley_mist() + plan.lines.flat_map(line => tram.mist(line))
   in_front = paths(built.foreground + mist + built.above_mist)
   var trams = List<Html>()

@@ -38,7 +38,7 @@ fn spurs(x: F64, y: F64, depth: F64) -> F64 {
   min(1.0, depth / 10.0) * (7.0 * broad + 1.5 * fine)
 }
 
-fn swelling_line(edit pen: Pen, ink: Ink, contour: [Point], spacing: F64) {
+pub fn swelling_line(edit pen: Pen, ink: Ink, contour: [Point], spacing: F64) {
   var upper = List<Point>(), lower = List<Point>()
   for i, (x, y) in contour {
     (before, after) = (contour[max(0, i - 1)], contour[min(contour.size - 1, i + 1)])

@@ -8,11 +8,13 @@ import ../rules/valley { Valley }
 import ./earthworks
 import ./ironwork
 import ./masonry
+import ./mounds
 import ./pen { Layer, Pen }
 
 // From the back to the front. The ground is printed over `standing`, the trams run between `buried`
 // and `foreground`, and the mist drifts over all but the last.
 pub data Works {
+  mounds: List<Layer>,
   standing: List<Layer>,
   buried: List<Layer>,
   foreground: List<Layer>,
@@ -21,6 +23,7 @@ pub data Works {
 
 // One pen for each pass, from the back to the front.
 data Pens {
+  mounds: Pen = Pen(),
   piers: Pen = Pen(),
   walls: Pen = Pen(),
   trim: Pen = Pen(),
@@ -42,6 +45,7 @@ pub fn Works.new(plan: Plan) -> Works {
   }
 
   Works {
+    mounds: pens.mounds.layers(),
     standing: pens.piers.layers() + pens.walls.layers() + pens.trim.layers(),
     buried: pens.buried.layers(),
     foreground: pens.foreground.layers(),
@@ -50,6 +54,7 @@ pub fn Works.new(plan: Plan) -> Works {
 }
 
 fn Pens.tunnel(edit self, valley: Valley, track: Track, stretch: Stretch) {
+  mounds.heaps(edit @mounds, valley, track, stretch)
   earthworks.tunnel(edit @buried, valley, track, stretch)
   for mouth in mouths(valley, track, stretch) { earthworks.mouth(edit @above_mist, track, mouth) }
 }
