@@ -71,3 +71,16 @@ test "every heap is printed behind all the works, and so behind the trams" {
     ((ink, mark)) => is_heap(ink, mark)
   )
 }
+
+test "a track that clips a peak goes through a knoll of rock, which has no portals" {
+  plan = drawn([(:ground, [(95, 14), (120, 42), (145, 14)]), (:track, [(0, 41), (239, 41)])])
+  [(_, tunnel)] = tunnels(plan) else panic("there's one tunnel")
+  expect (tunnel.from, tunnel.to) == (119, 122)
+
+  picture = Picture(plan)
+  expect picture.marks_of(:dressed).all(stone => stone.top < 43.0)
+  for x in [118.0, 120.5, 123.0] {
+    expect picture.at(x, 43.5) == :bore
+    expect picture.marks_of(:rock).any(rock => rock.encloses(x, 46.0))
+  }
+}
