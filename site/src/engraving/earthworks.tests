@@ -39,6 +39,9 @@ test "every mouth is in plain sight, and is iron just if a portal would reach a 
     for column in openings(track, tunnel) {
       x = F64(column) + 0.5
       is_iron = is_wet(plan, column - 1, column + 2)
+
+      // A knoll has no portal.
+      if tunnel.to - tunnel.from < 4 and not is_iron { continue }
       for lift in [0.5, 2.5, 4.5] {
         expect picture.at(x, rail_at(track, x) + lift) == if is_iron { iron } else { :dressed }
       }

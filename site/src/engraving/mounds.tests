@@ -1,10 +1,12 @@
-import ../readback { Mark }
+import ../readback { Mark, marks_in }
 import ../rules/course { ground_at }
 import ../rules/figures { entries }
+import ../rules/scene { Plan }
 import ./deck { rail_at }
 import ./ink { Ink }
 import ./noise { whole }
 import ./picture { Picture, drawn, grazed, lone_tunnels, tunnels }
+import ./works { Works }
 
 fn is_earth(ink: Ink) -> Bool { ink is :earth | :earth_shade }
 
@@ -25,11 +27,20 @@ test "a tunnel that's a meter under a plain has earth over it from edge to edge"
 // The hill's outline goes round the bottom of the plate, and a heap's doesn't.
 fn is_heap(ink: Ink, mark: Mark) -> Bool { ink == :earth and mark.bottom > -2.0 }
 
+fn is_on_dry_ground(mound: Mark, plan: Plan) -> Bool {
+  not plan.valley.wet[max(0, whole(mound.left))..min(240, whole(mound.right.ceil()))].has(true)
+}
+
 test "about a meter of earth lies on every bare roof on dry ground, and ends at the portals" {
   set_time_limit(120s)
   for plan in lone_tunnels(grazed(each(0..80))) {
     (track, tunnel) = tunnels(plan)[0]
     heaps = Picture(plan).marks_of(:earth).filter(mark => is_heap(:earth, mark))
+    if tunnel.to - tunnel.from < 4 {
+      expect heaps.is_empty()
+      continue
+    }
+
     var is_bare = false
     for column in tunnel.from..tunnel.to {
       x = F64(column) + 0.5
@@ -51,8 +62,7 @@ test "about a meter of earth lies on every bare roof on dry ground, and ends at 
     for heap in heaps {
       expect heap.left >= F64(tunnel.from) or not track.crosses(tunnel.from - 1)
       expect heap.right <= F64(tunnel.to) or not track.crosses(tunnel.to)
-      covered = plan.valley.wet[max(0, whole(heap.left))..min(240, whole(heap.right.ceil()))]
-      expect not covered.has(true)
+      expect is_on_dry_ground(heap, plan)
 
       // Each end is in the hill, off the plate, or down on the roof.
       for (x, y) in [heap.corners[0], heap.corners[heap.corners.size - 3]] {
@@ -63,13 +73,13 @@ test "about a meter of earth lies on every bare roof on dry ground, and ends at 
   }
 }
 
-test "every heap is printed behind all the works, and so behind the trams" {
+test "every heap and knoll is printed behind all the works, and so behind the trams" {
   set_time_limit(120s)
-  marks = Picture(grazed(each(0..40))).marks
-  first_work = marks.find_where(((ink, _)) => Int(Ink.bank) <= Int(ink) < Int(Ink.cloud))
-  expect not marks[(first_work else panic("there's a line"))..].any(
-    ((ink, mark)) => is_heap(ink, mark)
-  )
+  var has_met_works = false
+  for (ink, mark) in Picture(grazed(each(0..40))).marks {
+    expect not (has_met_works and (is_heap(ink, mark) or ink == :rock))
+    if Int(Ink.bank) <= Int(ink) < Int(Ink.cloud) { has_met_works = true }
+  }
 }
 
 test "a track that clips a peak goes through a knoll of rock, which has no portals" {
@@ -80,7 +90,31 @@ test "a track that clips a peak goes through a knoll of rock, which has no porta
   picture = Picture(plan)
   expect picture.marks_of(:dressed).all(stone => stone.top < 43.0)
   for x in [118.0, 120.5, 123.0] {
-    expect picture.at(x, 43.5) == :bore
+    expect picture.at(x, 43.5).fill == Ink.bore.fill
     expect picture.marks_of(:rock).any(rock => rock.encloses(x, 46.0))
+  }
+}
+
+test "the dry part of every tunnel under 4 m long is bare rock, and no longer tunnel has any" {
+  set_time_limit(120s)
+  for plan in lone_tunnels(grazed(each(0..200))) {
+    (track, tunnel) = tunnels(plan)[0]
+    built = Works(plan)
+    rocks = built.mounds.filter(layer => layer.ink == :rock).flat_map(layer => marks_in(layer.path))
+    if tunnel.to - tunnel.from >= 4 {
+      expect rocks.is_empty()
+      continue
+    }
+
+    picture = Picture(plan)
+    expect picture.marks_of(:dressed).all(stone => stone.top < rail_at(track, stone.middle()) + 0.6)
+    expect rocks.all(rock => is_on_dry_ground(rock, plan) and rock.top < 135.0)
+    for column in tunnel.from..tunnel.to {
+      x = F64(column) + 0.5
+      for lift in [4.8, 5.7] {
+        y = rail_at(track, x) + lift
+        expect rocks.any(rock => rock.encloses(x, y)) == not plan.valley.wet[column]
+      }
+    }
   }
 }
