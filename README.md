@@ -59,7 +59,8 @@ These are **proved** too.
 - A river floods every meter that its stroke crosses, and dries none. The eraser takes just the tracks
   that it comes within 3 m of.
 - The engraver chooses iron for just those meters of a tunnel that are in a river's columns, and a
-  collar for just those mouths whose portal would reach them. Drawing what it chose is only tested.
+  collar for just those mouths whose portal would reach them. Otherwise it chooses stone and portals,
+  or bare rock if the tunnel is under 4 m long. Drawing what it chose is only tested.
 - The engraver cuts just the planned number of stones for an arch's ring.
 
 ### Where the proofs stop
@@ -106,6 +107,8 @@ the print back, and the page is tested to have the print's layers in the same or
 - **Heaps.** Wherever dry ground doesn't cover a tunnel's roof, which is 5.4 m above its rails, about
   a meter of earth does. The heap runs into the hill, ends at a portal or a river, and slopes down past
   the end of a track. It's behind every line's works and tram.
+- **Knolls.** A tunnel under 4 m long has no portals, lining or heap. Its dry part is a knoll of rock
+  with the bore through it. By a river, it has a tube and collars as any other does.
 - **Mist.** None hides a portal or a collar. A line's own mist lies where it first comes into the open, so that its
   tram climbs out of it, and is moved clear of the mouth if there's room.
 

@@ -9,7 +9,7 @@ import ./ironwork { rivet }
 import ./landscape { lowest_ground }
 import ./pen { Pen, mix }
 
-const bore_height = 4.7
+pub const bore_height = 4.7
 
 // How far the top of a tunnel's lining is above its rails.
 pub const roof_height = bore_height + deck_depth
@@ -34,6 +34,7 @@ pub fn tunnel(edit pen: Pen, valley: Valley, track: Track, stretch: Stretch) {
   for run in linings(valley, stretch) {
     match run.kind {
       :stone => stone_lining(edit pen, track, F64(run.from), F64(run.to))
+      :rock => coping(edit pen, track, F64(run.from), F64(run.to))
       :iron => tube(edit pen, track, F64(run.from), F64(run.to))
     }
   }

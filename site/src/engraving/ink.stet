@@ -12,7 +12,9 @@ pub table Ink | fill: Literal | stroke: Literal | width: Int {
   earth_shade | "#45432f"     | "none"          | 0
   heap        | "#cbc6a0"     | "#2e261e"       | 24
   heap_shade  | "#45432f"     | "none"          | 0
-  rock        | "#b9b29c"     | "#2e261e"       | 24
+  rock        | "#c9c2ac"     | "#2e261e"       | 24
+  rock_shade  | "#57503f"     | "none"          | 0
+  flared_bore | "#5f5647"     | "#2e261e"       | 24
   water       | "#c3d8d5"     | "#2e261e"       | 14
   ripple      | "none"        | "#3f6672"       | 11
   fir         | "#66744c"     | "#262a1c"       | 10

@@ -54,7 +54,7 @@ pub fn Works.new(plan: Plan) -> Works {
 }
 
 fn Pens.tunnel(edit self, valley: Valley, track: Track, stretch: Stretch) {
-  mounds.heaps(edit @mounds, valley, track, stretch)
+  mounds.cover(edit @mounds, valley, track, stretch)
   earthworks.tunnel(edit @buried, valley, track, stretch)
   for mouth in mouths(valley, track, stretch) { earthworks.mouth(edit @above_mist, track, mouth) }
 }

@@ -5,7 +5,10 @@ import ./runs { Run, runs }
 import ./track { Track }
 import ./valley { Valley }
 
-pub type Lining = stone | iron
+// A shorter tunnel would look like a lone turret, so it has no portals, and goes through bare rock.
+const shortest_lined = 4
+
+pub type Lining = stone | iron | rock
 
 // A stone portal is three columns wide, with the mouth's in the middle. A collar is iron.
 pub type Facing = portal | collar
@@ -26,8 +29,11 @@ pub fn linings(valley: Valley, tunnel: Stretch) -> List<Run<Lining>> {
       and every column in run.from..run.to { (run.kind == :iron) == valley.wet[column] }
   }
 
+  claim every run in result { run.kind != if tunnel.to - tunnel.from < 4 { :stone } else { :rock } }
+
+  dry: Lining = if is_short(tunnel) { :rock } else { :stone }
   kinds = List.filled_by(tunnel.to - tunnel.from, at => {
-    if valley.wet[tunnel.from + at] { Lining.iron } else { Lining.stone }
+    if valley.wet[tunnel.from + at] { Lining.iron } else { dry }
   })
 
   runs(kinds, start: tunnel.from)
@@ -36,23 +42,26 @@ pub fn linings(valley: Valley, tunnel: Stretch) -> List<Run<Lining>> {
 pub fn mouths(valley: Valley, track: Track, tunnel: Stretch) -> List<Mouth> {
   require 0 <= tunnel.from < tunnel.to <= columns
 
+  // Each open end has a collar if a portal would reach a river's columns. Otherwise it has a portal,
+  // unless the tunnel is under 4 m long.
   claim every column in 0..columns {
     is_open = (column == tunnel.from and track.from < column)
       or (column == tunnel.to - 1 and tunnel.to < track.to())
-    result.any(mouth => mouth.column == column) == is_open
-  }
-
-  // No portal reaches a river's columns, and a collar stands only where one would have.
-  claim every mouth in result {
-    reached = valley.wet[max(0, mouth.column - 1)..min(columns, mouth.column + 2)]
-    (mouth.facing == :collar) == reached.has(true)
+    is_wet = valley.wet[max(0, column - 1)..min(columns, column + 2)].has(true)
+    result.has(Mouth { column, facing: :collar }) == (is_open and is_wet)
+      and result.has(Mouth { column, facing: :portal })
+        == (is_open and not is_wet and tunnel.to - tunnel.from >= 4)
   }
 
   var ends = List<Column>()
   if tunnel.from > track.from { ends.push(tunnel.from) }
   if tunnel.to < track.to() { ends.push(tunnel.to - 1) }
-  ends.map(column => {
-    is_wet = [column - 1, column, column + 1].any(near => valley.wet[nearest_column(near)])
-    Mouth { column, facing: if is_wet { :collar } else { :portal } }
-  })
+  ends
+    .map(column => {
+      is_wet = [column - 1, column, column + 1].any(near => valley.wet[nearest_column(near)])
+      Mouth { column, facing: if is_wet { :collar } else { :portal } }
+    })
+    .filter(mouth => mouth.facing == :collar or not is_short(tunnel))
 }
+
+pub fn is_short(tunnel: Stretch) -> Bool { tunnel.to - tunnel.from < shortest_lined }
