@@ -188,9 +188,13 @@ test "a harmless save that no brush could make is built by the usual rules" {
 
 test "a saved sample of six lines makes way for a first track" {
   tab = open_tab("/")
-  tab.store(:local, "scene", save_of(List.filled(6, saved_track(40, 10, 1600)), is_sample: true))
+  save = save_of(List.filled(6, saved_track(40, 10, 1600)), is_sample: true)
+  tab.store(:local, "scene", save)
   tab.reload()
-  expect caption(tab) == "60 meters of tramway, with 6 embankments"
+
+  // They're all at one height, so only the first is embanked. Opening them rewrites nothing.
+  expect caption(tab) == "60 meters of tramway, with 5 iron girders and 1 embankment"
+  expect tab.stored(:local, "scene") == save
   draw(tab, "Track", [(40, 16), (89, 16)])
   expect caption(tab) == "50 meters of tramway, with 1 embankment"
 }
