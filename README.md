@@ -65,25 +65,27 @@ These are **proved** too.
 
 ### Where the proofs stop
 
-They end at the plan, where a pier is a position and an arch is four numbers. They don't say that the
-prices make a handsome bridge. Only piers, arches and embankments are kept out of water and out of a
-lower tram's way. "The land" at the end of a bay is any embankment or tunnel. "Limits" below says what
-that allows.
+They end at the plan, where a pier is a position and an arch is four numbers, and at the choice of what
+a tunnel is made of. They don't say that the prices make a handsome bridge. Only piers, arches and
+embankments are kept out of a lower tram's way. "The land" at the end of a bay is any embankment or
+tunnel, so a girder may end at a tube in midstream. "Limits" below says what else that allows.
 
 These are **only tested**.
 
 - The picture shows what was planned. The stones on each side of every keystone are counted in all
   four samples and in 40 scribbles. In the scribbles, each arch, pier, girder, balloon, embankment
-  and tunnel is also measured against the plan. On 200 rough sites and 200 tight ones, no corner of
-  a pier, an arch or an embankment touches the water or is in a lower tram's way.
+  and tunnel is also measured against the plan. On 200 rough sites, 200 tight ones and 200 where
+  tracks share a height, no corner of a pier, an arch or an embankment touches the water or is in a
+  lower tram's way.
 - No row of arches could replace a girder even with piers closer than 3 m. A model that shares no
-  code with the planner checks that, and the cost, on the 200 rough sites.
+  code with the planner checks that, and the cost, on the rough sites and the shared ones.
 - The caption, the report and the print agree with the plan, and the page plans the scene it shows.
 - Ground and tracks follow the stroke, and a river is no wider than its stroke, or than 5 m for a dab.
 - An eraser that touches no track takes just the rivers that are engraved within 3 m of it.
 - Neither the brushes nor the engraver panics.
-- The tram, zooming, the keys, Undo and saving. That includes the earlier drawings, a tab that has
-  missed another's save, and that the keyboard's brush reaches everywhere and stays in view.
+- The tram, zooming, the keys, Undo and saving. That includes the earlier drawings, the notice of an
+  unreadable save, a tab that has missed another's save, and that the keyboard's brush reaches
+  everywhere and stays in view.
 
 These are **checked at run time**.
 
@@ -100,7 +102,8 @@ the print back, and the page is tested to have the print's layers in the same or
 - **Ironwork.** For rails up to 128 m, which is as high as a brush goes, every girder and balloon is
   whole on the plate. A bow is lowered, a tether is shortened to as little as 1 m, and then a balloon
   shrinks, each only as far as is needed. A balloon also shrinks to clear a side of the plate. One
-  that's been reduced is printed in front of the mist.
+  that's been reduced is printed in front of the mist. A girder has no bow where another line is close
+  above it, and that includes a later line at its own height.
 - **Tunnels.** Each is cut open to show its tram, and no fir, hatching or ripple shows through it. In a
   river's columns it's a riveted iron tube, and elsewhere it's lined with stone. A mouth has a stone
   portal, which is 3 m wide, or an iron collar if that would reach a river's columns.
@@ -109,8 +112,8 @@ the print back, and the page is tested to have the print's layers in the same or
   the end of a track. It's behind every line's works and tram.
 - **Knolls.** A tunnel under 4 m long has no portals, lining or heap. Its dry part is a knoll of rock
   with the bore through it. By a river, it has a tube and collars as any other does.
-- **Mist.** None hides a portal or a collar. A line's own mist lies where it first comes into the open, so that its
-  tram climbs out of it, and is moved clear of the mouth if there's room.
+- **Mist.** None hides a portal or a collar. A line's own mist lies where it first comes into the
+  open, so that its tram climbs out of it, and is moved clear of the mouth if there's room.
 
 ## Limits
 
@@ -129,6 +132,7 @@ The owner has settled these.
 ## What the brief left open
 
 - Your first track replaces a sample's tracks, which would leave no place for its piers.
+- The notice of an unreadable save stays until it's dismissed, or the save is set aside.
 - Where a track stops and no pier can stand, its last girder hangs from a balloon. At the edge of
   the plate, it's taken to rest on something beyond. A gap that's too low for an arch gets a girder
   too.
@@ -141,8 +145,8 @@ In site/src, rules/ plans the works and has no vars or views. Start with `Scene.
 whose claims lead to `is_worn_from` in valley.stet, and the `is_sound` functions in line.stet and
 bridge.stet. thrift.stet says what the cheapest bridge is. The spec functions and the model in
 spacing.tests repeat the program's numbers on purpose, so that one slip can't change both.
-engraving/ turns a plan into SVG paths. studio.stet and traffic.stet have the state, and the other
-files have the views.
+engraving/ turns a plan into SVG paths, and asks rules/tunnel.stet what a tunnel is made of.
+studio.stet and traffic.stet have the state, and the other files have the views.
 
 The page uses Stet's look, icons, menus, toasts, shortcuts, data table, zoomable frame and undo. It
 leaves out tooltips, since each of its own buttons has a label, and the tool's hint has to show on a

@@ -15,6 +15,7 @@ import ./noise { chance, ridges, swell, whole }
 import ./pen { Pen, Point, mix, plate_height }
 import ./relief { swelling_line }
 
+// How many meters a knoll's bore spreads beyond its tunnel, at the rails.
 const flare = 2
 
 pub fn cover(edit pen: Pen, valley: Valley, track: Track, tunnel: Stretch) {

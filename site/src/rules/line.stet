@@ -55,6 +55,7 @@ pub spec fn Line.keeps_clear_of(self, lower: Track, column: Int, valley: Valley)
   }
 }
 
+// `lower` is the place in the network of a track that's under this line, in this column.
 pub proof fn sound_line_keeps_clear(line: Line, site: Site, lower: Int, column: Int) {
   require line.is_sound(site) and 0 <= column < columns and 0 <= lower < site.network.size
 

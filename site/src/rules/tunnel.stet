@@ -29,7 +29,9 @@ pub fn linings(valley: Valley, tunnel: Stretch) -> List<Run<Lining>> {
       and every column in run.from..run.to { (run.kind == :iron) == valley.wet[column] }
   }
 
-  claim every run in result { run.kind != if tunnel.to - tunnel.from < 4 { :stone } else { :rock } }
+  claim every run in result {
+    run.kind != if tunnel.to - tunnel.from < 4 { :stone } else { :rock }
+  }
 
   dry: Lining = if is_short(tunnel) { :rock } else { :stone }
   kinds = List.filled_by(tunnel.to - tunnel.from, at => {
@@ -42,8 +44,8 @@ pub fn linings(valley: Valley, tunnel: Stretch) -> List<Run<Lining>> {
 pub fn mouths(valley: Valley, track: Track, tunnel: Stretch) -> List<Mouth> {
   require 0 <= tunnel.from < tunnel.to <= columns
 
-  // Each open end has a collar if a portal would reach a river's columns. Otherwise it has a portal,
-  // unless the tunnel is under 4 m long.
+  // Each open end has a collar if a portal would reach a river's columns. Otherwise it has a
+  // portal, unless the tunnel is under 4 m long.
   claim every column in 0..columns {
     is_open = (column == tunnel.from and track.from < column)
       or (column == tunnel.to - 1 and tunnel.to < track.to())
