@@ -12,11 +12,38 @@ been tried only in Chromium.
 ## Using it
 
 Drag across the plate with **Ground**, **River** or **Track**, and the works are built as you go.
+**Alter** reshapes, lengthens or joins a line that's built, and **Cut** takes a part out of one.
 **Rub out** takes away a track or a river. **Look** pans and zooms, and **Ride along** follows the
-newest line's tram. **New plate** has four samples and a blank, and **Save a print** downloads the
-picture as an SVG file. Each change can be undone, and the drawing is kept in the browser. So are
-the last five that another plate replaced, which **New plate** lists too. The keys are listed at the
-foot of the page.
+tram of the line with the highest number. **New plate** has four samples and a blank, and **Save a
+print** downloads the picture as an SVG file. Each change can be undone, and the drawing is kept in
+the browser. So are the last five that another plate replaced, which **New plate** lists too. The keys
+are listed at the foot of the page.
+
+## Altering and cutting
+
+- **Taking a line.** Both tools take the line whose rails are nearest, in a straight line, to where the
+  stroke begins. Of two as near, that's the higher number. It's highlighted until the brush is lifted.
+- **Alter.** The rails follow the stroke, smoothed as a new track is, and are eased into the old rails
+  within 10 m on either side. They give way where the stroke is too steep, or ends too far above or
+  below the rails that must stay. Past an end the line grows, across any gap, and that end is carried
+  on to a hill or the edge as a new track's is.
+- **Joining.** If Alter finishes past an end of its line, and within 10 m of another line's facing end,
+  the two become one, with the smaller number. Of several such ends it takes the nearest, and then the
+  higher number.
+- **Cut** removes the meters that the stroke crosses, at any height, and any piece that's left shorter
+  than 10 m. A cut end is never carried on. The right piece of a split line takes the next number.
+- **Numbers** run from 1 with no gap, and the other lines keep their order. In every rule, the smaller
+  number is the earlier line.
+- **Refusals.** The first that applies is shown, and nothing changes: no line is within 10 m; the stroke
+  crosses under 5 m, or a cut would take nothing; no slope of one in two could link the rails that must
+  stay on the two sides of a join; a split would make a seventh line.
+- Changing a sample's line makes the drawing yours, so your next track keeps its lines.
+- Neither tool moves or removes rails more than 10 m to the left or right of the stroke. Both leave
+  alone the ground, the rivers and every line that's neither taken nor joined.
+- **Signboards.** With two or more lines, each has its number on a board beside it. Every board is whole
+  on the plate, in front of the mist, clear of the others and readable on a phone. The print has no
+  boards and no highlight.
+- On a phone 390 pixels wide, all seven tools fit, and a row of the report takes three lines at most.
 
 ## The rules
 
@@ -27,7 +54,7 @@ plan, with no panic or endless loop, and that the plan keeps these rules.
   curve, for 18 m at most. Water is level, and half a meter under its lower bank, or at the bottom of
   the plate if that's nearer.
 - **Lower lines.** Of two lines over the same meter, exactly one is the lower. At exactly one height,
-  that's the one that was drawn earlier. The other's piers, arches and embankments keep out of its
+  that's the one with the smaller number. The other's piers, arches and embankments keep out of its
   tram's way.
 - **Stretches.** Every meter of track is in exactly one, and neighbors differ in kind. It's a tunnel
   if the rails are under the ground or the water, an embankment if they're at most 4 m above dry
