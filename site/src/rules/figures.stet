@@ -6,7 +6,7 @@ import ./line { Line, Stretch }
 import ./scene { Plan }
 import ./valley { Valley }
 
-// One stretch. Distances are in meters, and lines are numbered in the order that they were drawn.
+// One stretch. Distances are in meters, and lines are numbered from 1, in the scene's order.
 pub data Entry { line: Int, kind: Text, start: Int, length: Int, notes: Text }
 pub Entry is fields.Fields
 

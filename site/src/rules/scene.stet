@@ -1,18 +1,20 @@
 // Everything that someone has drawn, and what each brush does to it.
 import json { Json }
 import ./course { course }
+import ./cutting { pieces }
 import ./grading { is_climbable, lay_track }
 import ./grid { Column, Height, Spot, columns, meter, nearest_height }
 import ./line { Line, sound_line_keeps_clear }
 import ./site { Site }
 import ./stroke { Stroke, smoothed }
-import ./track { Track }
+import ./taking { nearest_line }
+import ./track { Track, shortest_track }
 import ./valley { Valley }
 
 pub const most_tracks = 6
 
-// A track has to be as long as its tram.
-const shortest_track = 10
+// A stroke of Alter or Cut has to cross this many columns.
+const narrowest_change = 5
 
 const narrowest_river = 5
 const lowest_ground = 6 * meter
@@ -23,9 +25,9 @@ const blend_columns = 14
 // The eraser's radius, in meters.
 pub const eraser_reach = 3
 
-pub type Brush = ground | track | river | eraser
+pub type Brush = ground | track | river | eraser | cut
 
-pub type Refusal = too_short | too_many_tracks | nothing_to_erase
+pub type Refusal = too_short | too_many_tracks | nothing_to_erase | no_line_near | too_narrow
 
 // A sample's tracks make way for the first one that's drawn. Otherwise they'd leave no place for
 // its piers, and someone's first line would be all iron.
@@ -84,7 +86,7 @@ pub fn Scene.plan(self) -> Plan {
 }
 
 // Of two lines over the same meter, exactly one is the lower, and the other keeps out of its tram's
-// way. At one height, the lower is the one that was drawn earlier.
+// way. At one height, the lower is the earlier, which is the one with the smaller number.
 spec fn one_gives_way(earlier: Line, later: Line, valley: Valley) -> Bool {
   every column in 0..columns {
     if earlier.track.crosses(column) and later.track.crosses(column) {
@@ -103,7 +105,7 @@ pub fn Scene.paint(edit self, brush: Brush, stroke: Stroke) {
   // A brush spoils none of the other brushes' work.
   claim brush == :ground or @valley.ground == old @valley.ground
   claim brush is :river | :eraser or @valley.wet == old @valley.wet
-  claim brush is :track | :eraser or @tracks == old @tracks
+  claim brush is :track | :eraser | :cut or @tracks == old @tracks
 
   // A visitor's tracks never come to count as a sample's, which the next track would sweep away.
   claim if @is_sample { old @is_sample }
@@ -136,6 +138,7 @@ pub fn Scene.paint(edit self, brush: Brush, stroke: Stroke) {
     :track => @add_track(stroke)
     :river => @add_river(stroke)
     :eraser => @erase(stroke)
+    :cut => @cut(stroke)
   }
 }
 
@@ -171,6 +174,23 @@ fn Scene.add_track(edit self, stroke: Stroke) {
   if @is_sample { @tracks.clear() }
   @is_sample = false
   @tracks.push(lay_track(stroke, @valley.eroded()))
+}
+
+// The place of the line that a stroke of Alter or Cut works on.
+fn Scene.take_line(self, stroke: Stroke) -> Size {
+  place = nearest_line(@tracks, stroke.start()) else fail Refusal.no_line_near
+  if stroke.rightmost() - stroke.leftmost() + 1 < narrowest_change { fail Refusal.too_narrow }
+  place
+}
+
+fn Scene.cut(edit self, stroke: Stroke) {
+  place = @take_line(stroke)
+  (track, first, last) = (@tracks[place], stroke.leftmost(), stroke.rightmost())
+  if last < track.from or first >= track.to() { fail Refusal.too_narrow }
+  tracks = @tracks[..place] + pieces(track, first, last) + @tracks[place + 1..]
+  if tracks.size > most_tracks { fail Refusal.too_many_tracks }
+  @tracks = tracks
+  @is_sample = false
 }
 
 fn Scene.add_river(edit self, stroke: Stroke) {

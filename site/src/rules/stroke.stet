@@ -27,6 +27,8 @@ pub fn Stroke.extend_to(edit self, end: Spot) {
   }
 }
 
+pub fn Stroke.start(self) -> Spot { @spots[0] }
+
 pub fn Stroke.leftmost(self) -> Column {
   claim every spot in @spots { result <= spot.column }
   claim any spot in @spots { result == spot.column }

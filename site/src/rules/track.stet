@@ -5,6 +5,9 @@ import ./grid { Column, Height, columns, meter }
 // The room that a tram needs above its rails, including the lining of a tunnel.
 pub const headroom = 6 * meter
 
+// A track has to be as long as its tram.
+pub const shortest_track = 10
+
 pub data Track { from: Column, rails: List<Height> } where 1 <= rails.size <= columns - from
 pub Track is Json
 

@@ -1,0 +1,50 @@
+// Alter and Cut, as they're used on the page.
+import test_tabs { BrowserTab, css, open_tab, wait }
+import ./hand { draw, move_to, open_blank_plate, start_drawing, surface }
+
+with test_tabs
+
+fn caption(tab: BrowserTab) -> Text { tab.texts(css("figcaption")).join("") }
+
+test "a cut is built as it's dragged, is one step of Undo, and is saved" {
+  set_time_limit(120s)
+  tab = open_blank_plate()
+  draw(tab, "Track", [(0, 60), (239, 60)])
+  start_drawing(tab, "Cut", [(100, 60), (119, 60)])
+  wait(50ms)
+  expect caption(tab).starts_with("220 meters")
+  move_to(tab, (139, 60))
+  tab.pointer_up()
+  tab.click("Undo")
+  expect caption(tab) == "240 meters of tramway, with 32 arches in 2 tiers"
+  tab.click("Redo")
+  tab.reload()
+  expect caption(tab) == "200 meters of tramway, with 28 arches in 2 tiers"
+  expect tab.count(css(".tram")) == 2
+}
+
+test "a cut that's refused is explained, and isn't a step to undo" {
+  set_time_limit(120s)
+  tab = open_tab("/")
+  draw(tab, "Cut", [(100, 40), (125, 40)])
+  expect tab.is_visible("Start on the line that you want to change.")
+  draw(tab, "Cut", [(100, 81), (103, 81)])
+  expect tab.is_visible("Drag sideways along the line.")
+  expect tab.is_disabled("Undo")
+}
+
+// Where the first line's tram is.
+fn tram(tab: BrowserTab) -> Text? { tab.attribute(css(".tram:first-of-type"), "transform") }
+
+test "the keyboard can cut a line, and the trams start again" {
+  set_time_limit(120s)
+  tab = open_tab("/")
+  tab.set_frame_rate(2)
+  at_start = tram(tab)
+  wait(2s)
+  expect tram(tab) != at_start
+  tab.press_in(surface(), "c")
+  for _ in 0..12 { tab.press("down") }
+  for key in ["space", "right", "space"] { tab.press(key) }
+  expect caption(tab).starts_with("234 meters") and tram(tab) == at_start
+}

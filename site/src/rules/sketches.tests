@@ -1,0 +1,23 @@
+// Scenes for the tests of Alter and Cut. Points are in meters along and up.
+import ./presets { Preset }
+import ./scene { Brush, Scene }
+import ./stroke { Stroke }
+
+pub fn sketch(edit scene: Scene, brush: Brush, points: [(Int, Int)]) {
+  scene.paint(brush, Stroke.through(points))
+}
+
+// A blank plate, with a track drawn for each first column, last column and height.
+pub fn level_lines(lines: [(Int, Int, Int)]) -> Scene {
+  var scene = Preset.blank.scene()
+  for (first, last, height) in lines {
+    sketch(edit scene, :track, [(first, height), (last, height)])
+  }
+
+  scene
+}
+
+// Where each line begins, and how long it is.
+pub fn extents(scene: Scene) -> List<(Int, Int)> {
+  scene.tracks.map(track => (Int(track.from), Int(track.rails.size)))
+}
