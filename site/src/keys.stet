@@ -9,6 +9,7 @@ pub const commands: List<Command<Shortcut>> = [
   Command { id: :pick_up(Brush.ground), label: "Draw ground", keys: "g" },
   Command { id: :pick_up(Brush.river), label: "Draw a river", keys: "r" },
   Command { id: :pick_up(Brush.track), label: "Draw a track", keys: "t" },
+  Command { id: :pick_up(Brush.alter), label: "Alter a line", keys: "a" },
   Command { id: :pick_up(Brush.cut), label: "Cut a line", keys: "c" },
   Command { id: :pick_up(Brush.eraser), label: "Rub out", keys: "e" },
   Command { id: :pick_up(none), label: "Look", keys: "l" },

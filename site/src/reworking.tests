@@ -1,6 +1,7 @@
 // Alter and Cut, as they're used on the page.
 import test_tabs { BrowserTab, css, open_tab, wait }
 import ./hand { draw, move_to, open_blank_plate, start_drawing, surface }
+import ./readback { marks }
 
 with test_tabs
 
@@ -47,4 +48,40 @@ test "the keyboard can cut a line, and the trams start again" {
   for _ in 0..12 { tab.press("down") }
   for key in ["space", "right", "space"] { tab.press(key) }
   expect caption(tab).starts_with("234 meters") and tram(tab) == at_start
+}
+
+test "Alter lengthens a line, which keeps its one tram, in one step of Undo" {
+  set_time_limit(120s)
+  tab = open_blank_plate()
+  draw(tab, "Track", [(0, 60), (120, 60)])
+  draw(tab, "Alter", [(131, 60), (235, 60)])
+  expect tab.is_visible("Start on the line that you want to change.")
+  draw(tab, "Alter", [(130, 60), (235, 60)])
+  expect caption(tab) == "240 meters of tramway, with 32 arches in 2 tiers"
+  expect tab.count(css(".tram")) == 1
+  tab.click("Undo")
+  expect caption(tab) == "121 meters of tramway, with 16 arches in 2 tiers"
+}
+
+test "the keyboard can alter a line, which is saved, and the trams start again" {
+  set_time_limit(120s)
+  tab = open_tab("/")
+  tab.set_frame_rate(2)
+  (at_start, sample) = (tram(tab), marks(tab, "pilaster"))
+  wait(2s)
+  tab.press_in(surface(), "a")
+  for _ in 0..11 { tab.press("down") }
+  for key in ["space", "right", "space"] { tab.press(key) }
+  expect tram(tab) == at_start
+  altered = marks(tab, "pilaster")
+  tab.reload()
+  expect altered != sample and marks(tab, "pilaster") == altered
+}
+
+test "Track's hint mentions Alter once you have a line" {
+  tab = open_blank_plate()
+  tab.press("t")
+  expect not tab.has_text(css(".hint"), "Alter")
+  for key in ["space", "right", "right", "space"] { tab.press_in(surface(), key) }
+  expect tab.has_text(css(".hint"), "Alter")
 }

@@ -105,7 +105,7 @@ pub fn finish_stroke(pointer: Int) {
   }
 
   change_to(painted)
-  if held.brush is :track | :cut { traffic.restart() }
+  if held.brush is :track | :alter | :cut { traffic.restart() }
 }
 
 pub fn abandon_stroke() {

@@ -13,6 +13,7 @@ pub view Tools() {
     <Tool brush={Brush.ground}><Icon name={icons.mountain}/>"Ground"</Tool>
     <Tool brush={Brush.river}><Icon name={icons.waves}/>"River"</Tool>
     <Tool brush={Brush.track}><Icon name={icons.train_track}/>"Track"</Tool>
+    <Tool brush={Brush.alter}><Icon name={icons.spline}/>"Alter"</Tool>
     <Tool brush={Brush.cut}><Icon name={icons.scissors}/>"Cut"</Tool>
     <Tool brush={Brush.eraser}><Icon name={icons.eraser}/>"Rub out"</Tool>
     <Tool brush={none}><Icon name={icons.hand}/>"Look"</Tool>
@@ -33,7 +34,8 @@ fn hint(brush: Brush?) -> Str {
       "Drag a line across the sky, and the arches will follow."
     :track if studio.finished.is_sample =>
       "Drag a line across the sky. It will be built in place of this sample."
-    :track => "Drag another line. Where one passes over another, it will need iron."
+    :track => "Drag another line, or Alter one. A line over another will need iron."
+    :alter => "Start on a line and redraw it. Go past its end to lengthen it."
     :cut => "Drag along a line to take that part of it away."
     :eraser => "Touch a track or a river to take it away."
   }

@@ -5,7 +5,7 @@ import ./track { Track }
 import ./valley { Valley }
 
 // One in two, which is about as steep as the rack railway on Mount Pilatus.
-const steepest = meter / 2
+pub const steepest = meter / 2
 
 // An end that stops this close to a hill, or to the edge of the picture, was meant to reach it.
 const snap_columns = 10
@@ -20,15 +20,17 @@ pub fn lay_track(stroke: Stroke, valley: Valley) -> Track {
   before = shortfall(valley, stroke.leftmost(), first, -1)
   after = shortfall(valley, stroke.rightmost(), last, 1)
   heights = List.filled(before, first) + drawn + List.filled(after, last)
-  Track { from: stroke.leftmost() - before, rails: graded(smoothed(smoothed(heights, 8), 8)) }
+  Track { from: stroke.leftmost() - before, rails: laid(heights) }
 }
+
+pub fn laid(heights: [Height]) -> List<Height> { graded(smoothed(smoothed(heights, 8), 8)) }
 
 pub spec fn is_climbable(rails: [Height]) -> Bool {
   every at in 1..rails.size { -50 <= rails[at] - rails[at - 1] <= 50 }
 }
 
 // How many columns to add to an end, in the given direction.
-fn shortfall(valley: Valley, end: Int, height: Height, direction: Int) -> Size {
+pub fn shortfall(valley: Valley, end: Int, height: Height, direction: Int) -> Size {
   for gap in 0..=snap_columns {
     next = end + direction * (gap + 1)
     if next < 0 or next >= columns { return gap }
@@ -47,7 +49,7 @@ fn graded(heights: [Height]) -> List<Height> {
   List.filled_by(heights.size, at => (rightward[at] + leftward[heights.size - 1 - at]) / 2)
 }
 
-fn eased(heights: [Height]) -> List<Height> {
+pub fn eased(heights: [Height]) -> List<Height> {
   claim result.size == heights.size and is_climbable(result)
 
   var rails = List<Height>()

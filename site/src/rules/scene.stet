@@ -1,5 +1,6 @@
 // Everything that someone has drawn, and what each brush does to it.
 import json { Json }
+import ./altering { altered }
 import ./course { course }
 import ./cutting { pieces }
 import ./grading { is_climbable, lay_track }
@@ -25,7 +26,7 @@ const blend_columns = 14
 // The eraser's radius, in meters.
 pub const eraser_reach = 3
 
-pub type Brush = ground | track | river | eraser | cut
+pub type Brush = ground | track | river | eraser | alter | cut
 
 pub type Refusal = too_short | too_many_tracks | nothing_to_erase | no_line_near | too_narrow
 
@@ -105,7 +106,7 @@ pub fn Scene.paint(edit self, brush: Brush, stroke: Stroke) {
   // A brush spoils none of the other brushes' work.
   claim brush == :ground or @valley.ground == old @valley.ground
   claim brush is :river | :eraser or @valley.wet == old @valley.wet
-  claim brush is :track | :eraser | :cut or @tracks == old @tracks
+  claim if brush is :ground | :river { @tracks == old @tracks }
 
   // A visitor's tracks never come to count as a sample's, which the next track would sweep away.
   claim if @is_sample { old @is_sample }
@@ -138,6 +139,7 @@ pub fn Scene.paint(edit self, brush: Brush, stroke: Stroke) {
     :track => @add_track(stroke)
     :river => @add_river(stroke)
     :eraser => @erase(stroke)
+    :alter => @alter(stroke)
     :cut => @cut(stroke)
   }
 }
@@ -181,6 +183,12 @@ fn Scene.take_line(self, stroke: Stroke) -> Size {
   place = nearest_line(@tracks, stroke.start()) else fail Refusal.no_line_near
   if stroke.rightmost() - stroke.leftmost() + 1 < narrowest_change { fail Refusal.too_narrow }
   place
+}
+
+fn Scene.alter(edit self, stroke: Stroke) {
+  place = @take_line(stroke)
+  @tracks[place] = altered(@tracks[place], stroke, @valley.eroded())
+  @is_sample = false
 }
 
 fn Scene.cut(edit self, stroke: Stroke) {

@@ -2,6 +2,7 @@
 import ./presets { Preset }
 import ./scene { Brush, Scene }
 import ./stroke { Stroke }
+import ./track { Track }
 
 pub fn sketch(edit scene: Scene, brush: Brush, points: [(Int, Int)]) {
   scene.paint(brush, Stroke.through(points))
@@ -20,4 +21,8 @@ pub fn level_lines(lines: [(Int, Int, Int)]) -> Scene {
 // Where each line begins, and how long it is.
 pub fn extents(scene: Scene) -> List<(Int, Int)> {
   scene.tracks.map(track => (Int(track.from), Int(track.rails.size)))
+}
+
+pub fn is_level(track: Track, first: Int, last: Int, height: Int) -> Bool {
+  track.rails[first - track.from..last + 1 - track.from].all(rail => rail == 100 * height)
 }

@@ -1,0 +1,105 @@
+// What Alter makes of a line.
+import ./grading { eased, laid, shortfall, steepest }
+import ./grid { Height, nearest_height }
+import ./stroke { Stroke }
+import ./track { Track, shortest_track }
+import ./valley { Valley }
+
+// New rails are eased into the old over this many columns on each side. Any others must stay.
+const easing_columns = 10
+
+pub fn altered(track: Track, stroke: Stroke, valley: Valley) -> Track {
+  (before, after) = anchors(stroke)
+  wish = wished(track, stroke, valley)
+  (from, to) = (min(track.from, wish.from), max(track.to(), wish.to()))
+  rails = List.filled_by(to - from, at => {
+    column = from + at
+    if column <= before or column >= after {
+      track.rail(column)
+    } else {
+      given_way(wish.rail(column), column, track, before, after)
+    }
+  })
+
+  Track { from, rails }
+}
+
+// The nearest column on each side of the stroke whose rails must stay.
+fn anchors(stroke: Stroke) -> (Int, Int) {
+  (stroke.leftmost() - easing_columns - 1, stroke.rightmost() + easing_columns + 1)
+}
+
+// The nearest height that a tram could reach from the rails at both anchors.
+fn given_way(height: Height, column: Int, track: Track, before: Int, after: Int) -> Height {
+  within_climb(within_climb(height, column, track, before), column, track, after)
+}
+
+fn within_climb(height: Height, column: Int, track: Track, anchor: Int) -> Height {
+  if not track.crosses(anchor) { return height }
+
+  climb = steepest * (column - anchor).abs()
+  height.clamp(track.rail(anchor) - climb, track.rail(anchor) + climb)
+}
+
+// The rails that the stroke asks for between the anchors. It gives way before it's smoothed, so
+// that this leaves no sharp ridge, and the result may have to give way a little more.
+fn wished(track: Track, stroke: Stroke, valley: Valley) -> Track {
+  (first, last, profile) = (stroke.leftmost(), stroke.rightmost(), stroke.profile())
+  (before, after) = anchors(stroke)
+  drawn =
+    List.filled_by(profile.size, at => given_way(profile[at], first + at, track, before, after))
+  leftward = run_out(track, first, drawn[0], -1, valley)
+  rightward = run_out(track, last, drawn[drawn.size - 1], 1, valley)
+  from = first - leftward.size
+
+  // Nothing overshoots both the stroke and the old rails, so a tram stays in the picture.
+  given = drawn + track.rails
+  (lowest, highest) = (given.min() else drawn[0], given.max() else drawn[0])
+
+  var rails = laid(leftward.reversed() + drawn + rightward)
+  for at in 0..rails.size {
+    column = from + at
+    var height = Int(rails[at])
+    if track.from <= column < first { height = faded(height, track, column, first - column) }
+    if last < column < track.to() { height = faded(height, track, column, column - last) }
+    rails[at] = height.clamp(lowest, highest)
+  }
+
+  Track { from, rails: eased_outward(rails, leftward.size) }
+}
+
+// The heights that the stroke is smoothed with beyond one of its ends, going in the given
+// direction. Past the end of the line, it's carried on as a new track is. Otherwise it runs on
+// parallel to the old rails, which rounds the corner between the two without pulling the stroke
+// toward them.
+fn run_out(track: Track, end: Int, height: Height, direction: Int, valley: Valley) -> List<Height> {
+  beyond = if direction < 0 { end - track.from } else { track.to() - 1 - end }
+  if beyond < 0 {
+    return List.filled(shortfall(valley, end, height, direction), height)
+  }
+
+  lift = height - projected(track, end)
+  List.filled_by(min(beyond, easing_columns), step => {
+    nearest_height(projected(track, end + direction * (step + 1)) + lift)
+  })
+}
+
+// Brings a height toward the old rails in an S curve, as its distance from the stroke grows.
+fn faded(height: Int, track: Track, column: Int, distance: Int) -> Int {
+  whole = easing_columns + 1
+  share = distance * distance * (3 * whole - 2 * distance)
+  height + (projected(track, column) - height) * share / (whole * whole * whole)
+}
+
+// The height of the old rails. Past an end they keep their slope, so a gap is filled with no dip.
+fn projected(track: Track, column: Int) -> Int {
+  end = column.clamp(track.from, track.to() - 1)
+  run = shortest_track - 1
+  rise = track.rail(end) - track.rail(end - (column - end).sign() * run)
+  track.rail(end) + rise * (column - end).abs() / run
+}
+
+// Limits the slope from `start` outward, so that a steep easing gives way and the stroke doesn't.
+fn eased_outward(heights: [Height], start: Size) -> List<Height> {
+  eased(eased(heights[..start + 1].reversed()).reversed() + heights[start + 1..])
+}
