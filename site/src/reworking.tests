@@ -85,3 +85,15 @@ test "Track's hint mentions Alter once you have a line" {
   for key in ["space", "right", "right", "space"] { tab.press_in(surface(), key) }
   expect tab.has_text(css(".hint"), "Alter")
 }
+
+test "a join that's too steep is explained, and one that isn't leaves one tram" {
+  set_time_limit(120s)
+  tab = open_blank_plate()
+  draw(tab, "Track", [(0, 40), (100, 40)])
+  draw(tab, "Track", [(120, 62), (239, 62)])
+  draw(tab, "Alter", [(100, 40), (120, 62)])
+  expect tab.is_visible("That's too steep for a tram. Start further back.")
+  expect tab.count(css(".tram")) == 2
+  draw(tab, "Alter", [(90, 40), (120, 62)])
+  expect caption(tab).starts_with("240 meters") and tab.count(css(".tram")) == 1
+}

@@ -165,4 +165,5 @@ table explanation(refusal: Refusal) -> Str {
   :nothing_to_erase => "There's no track or river there. To change the ground, draw over it."
   :no_line_near => "Start on the line that you want to change."
   :too_narrow => "Drag sideways along the line."
+  :too_steep => "That's too steep for a tram. Start further back."
 }

@@ -35,7 +35,7 @@ fn hint(brush: Brush?) -> Str {
     :track if studio.finished.is_sample =>
       "Drag a line across the sky. It will be built in place of this sample."
     :track => "Drag another line, or Alter one. A line over another will need iron."
-    :alter => "Start on a line and redraw it. Go past its end to lengthen it."
+    :alter => "Start on a line to redraw it, lengthen it or join it to another."
     :cut => "Drag along a line to take that part of it away."
     :eraser => "Touch a track or a river to take it away."
   }

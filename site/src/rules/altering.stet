@@ -1,4 +1,4 @@
-// What Alter makes of a line.
+// What Alter makes of a line, or of two that it joins.
 import ./grading { eased, laid, shortfall, steepest }
 import ./grid { Height, nearest_height }
 import ./stroke { Stroke }
@@ -8,16 +8,29 @@ import ./valley { Valley }
 // New rails are eased into the old over this many columns on each side. Any others must stay.
 const easing_columns = 10
 
-pub fn altered(track: Track, stroke: Stroke, valley: Valley) -> Track {
+// The old rails on each side of a stroke. They're the same line, unless the stroke joins two.
+pub data Sides { left: Track, right: Track }
+
+// Whether a tram could climb between the rails that must stay.
+pub fn Sides.can_be_linked(self, stroke: Stroke) -> Bool {
   (before, after) = anchors(stroke)
-  wish = wished(track, stroke, valley)
-  (from, to) = (min(track.from, wish.from), max(track.to(), wish.to()))
+  not (@left.crosses(before) and @right.crosses(after))
+    or (@left.rail(before) - @right.rail(after)).abs() <= steepest * (after - before)
+}
+
+// The one line that's made of both sides and the stroke.
+pub fn Sides.linked(self, stroke: Stroke, valley: Valley) -> Track {
+  (before, after) = anchors(stroke)
+  wish = @wished(stroke, valley)
+  (from, to) = (min(@left.from, wish.from), max(@right.to(), wish.to()))
   rails = List.filled_by(to - from, at => {
     column = from + at
-    if column <= before or column >= after {
-      track.rail(column)
+    if column <= before {
+      @left.rail(column)
+    } else if column >= after {
+      @right.rail(column)
     } else {
-      given_way(wish.rail(column), column, track, before, after)
+      @given_way(wish.rail(column), column, before, after)
     }
   })
 
@@ -30,8 +43,8 @@ fn anchors(stroke: Stroke) -> (Int, Int) {
 }
 
 // The nearest height that a tram could reach from the rails at both anchors.
-fn given_way(height: Height, column: Int, track: Track, before: Int, after: Int) -> Height {
-  within_climb(within_climb(height, column, track, before), column, track, after)
+fn Sides.given_way(self, height: Height, column: Int, before: Int, after: Int) -> Height {
+  within_climb(within_climb(height, column, @left, before), column, @right, after)
 }
 
 fn within_climb(height: Height, column: Int, track: Track, anchor: Int) -> Height {
@@ -43,25 +56,24 @@ fn within_climb(height: Height, column: Int, track: Track, anchor: Int) -> Heigh
 
 // The rails that the stroke asks for between the anchors. It gives way before it's smoothed, so
 // that this leaves no sharp ridge, and the result may have to give way a little more.
-fn wished(track: Track, stroke: Stroke, valley: Valley) -> Track {
+fn Sides.wished(self, stroke: Stroke, valley: Valley) -> Track {
   (first, last, profile) = (stroke.leftmost(), stroke.rightmost(), stroke.profile())
   (before, after) = anchors(stroke)
-  drawn =
-    List.filled_by(profile.size, at => given_way(profile[at], first + at, track, before, after))
-  leftward = run_out(track, first, drawn[0], -1, valley)
-  rightward = run_out(track, last, drawn[drawn.size - 1], 1, valley)
+  drawn = List.filled_by(profile.size, at => @given_way(profile[at], first + at, before, after))
+  leftward = run_out(@left, first, drawn[0], -1, valley)
+  rightward = run_out(@right, last, drawn[drawn.size - 1], 1, valley)
   from = first - leftward.size
 
   // Nothing overshoots both the stroke and the old rails, so a tram stays in the picture.
-  given = drawn + track.rails
+  given = drawn + @left.rails + @right.rails
   (lowest, highest) = (given.min() else drawn[0], given.max() else drawn[0])
 
   var rails = laid(leftward.reversed() + drawn + rightward)
   for at in 0..rails.size {
     column = from + at
     var height = Int(rails[at])
-    if track.from <= column < first { height = faded(height, track, column, first - column) }
-    if last < column < track.to() { height = faded(height, track, column, column - last) }
+    if @left.from <= column < first { height = faded(height, @left, column, first - column) }
+    if last < column < @right.to() { height = faded(height, @right, column, column - last) }
     rails[at] = height.clamp(lowest, highest)
   }
 

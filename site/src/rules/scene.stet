@@ -1,6 +1,6 @@
 // Everything that someone has drawn, and what each brush does to it.
 import json { Json }
-import ./altering { altered }
+import ./altering { Sides }
 import ./course { course }
 import ./cutting { pieces }
 import ./grading { is_climbable, lay_track }
@@ -8,7 +8,7 @@ import ./grid { Column, Height, Spot, columns, meter, nearest_height }
 import ./line { Line, sound_line_keeps_clear }
 import ./site { Site }
 import ./stroke { Stroke, smoothed }
-import ./taking { nearest_line }
+import ./taking { facing_line, nearest_line }
 import ./track { Track, shortest_track }
 import ./valley { Valley }
 
@@ -28,7 +28,13 @@ pub const eraser_reach = 3
 
 pub type Brush = ground | track | river | eraser | alter | cut
 
-pub type Refusal = too_short | too_many_tracks | nothing_to_erase | no_line_near | too_narrow
+pub type Refusal =
+  | too_short
+  | too_many_tracks
+  | nothing_to_erase
+  | no_line_near
+  | too_narrow
+  | too_steep
 
 // A sample's tracks make way for the first one that's drawn. Otherwise they'd leave no place for
 // its piers, and someone's first line would be all iron.
@@ -187,7 +193,16 @@ fn Scene.take_line(self, stroke: Stroke) -> Size {
 
 fn Scene.alter(edit self, stroke: Stroke) {
   place = @take_line(stroke)
-  @tracks[place] = altered(@tracks[place], stroke, @valley.eroded())
+  other = facing_line(@tracks, place, stroke.finish()) else place
+  sides = if stroke.finish().column < @tracks[place].from {
+    Sides { left: @tracks[other], right: @tracks[place] }
+  } else {
+    Sides { left: @tracks[place], right: @tracks[other] }
+  }
+
+  if not sides.can_be_linked(stroke) { fail Refusal.too_steep }
+  @tracks[min(place, other)] = sides.linked(stroke, @valley.eroded())
+  if other != place { @tracks.remove(max(place, other)) }
   @is_sample = false
 }
 

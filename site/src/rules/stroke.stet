@@ -15,7 +15,7 @@ pub fn Stroke.through(points: [(Int, Int)]) -> Stroke {
 }
 
 pub fn Stroke.extend_to(edit self, end: Spot) {
-  start = @spots[@spots.size - 1]
+  start = @finish()
   (across, up) = (end.column - start.column, end.height - start.height)
   steps = max(across.abs(), up.abs().ceil_div(meter))
   for step in 1..=steps {
@@ -28,6 +28,8 @@ pub fn Stroke.extend_to(edit self, end: Spot) {
 }
 
 pub fn Stroke.start(self) -> Spot { @spots[0] }
+
+pub fn Stroke.finish(self) -> Spot { @spots[@spots.size - 1] }
 
 pub fn Stroke.leftmost(self) -> Column {
   claim every spot in @spots { result <= spot.column }

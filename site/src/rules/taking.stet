@@ -1,4 +1,4 @@
-// Finds the line that a stroke of Alter or Cut is meant for.
+// Finds the line that a stroke of Alter or Cut is meant for, and the one that it joins.
 import ./grid { Spot, meter }
 import ./track { Track }
 
@@ -6,14 +6,25 @@ const grasp = 10 * meter
 
 // The place in the list of the line whose rails are nearest, if any are within reach.
 pub fn nearest_line(tracks: [Track], spot: Spot) -> Size? {
-  nearest(tracks.map(track => distance_to_rails(track, spot)))
+  nearest(tracks.map(track => some(distance_to_rails(track, spot))))
+}
+
+// The other line whose end is nearest to a spot past an end of the taken one, and faces it.
+pub fn facing_line(tracks: [Track], taken: Size, spot: Spot) -> Size? {
+  if tracks[taken].crosses(spot.column) { return none }
+
+  nearest(List.filled_by(tracks.size, place => {
+    other = tracks[place]
+    end = if spot.column < tracks[taken].from { other.to() - 1 } else { other.from }
+    if place == taken { none } else { some(distance_to_meter(other, end, spot)) }
+  }))
 }
 
 // Of two that are as near, this is the later.
-fn nearest(distances: [Int]) -> Size? {
+fn nearest(distances: [Int?]) -> Size? {
   var found: Size? = none, least = grasp * grasp
-  for place, distance in distances {
-    if distance <= least { (found, least) = (place, distance) }
+  for place, candidate in distances {
+    if candidate is some(distance) and distance <= least { (found, least) = (place, distance) }
   }
 
   found
