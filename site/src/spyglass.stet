@@ -1,4 +1,4 @@
-// Zooms in on the plate, either by hand or by following the tram of the line with the highest number.
+// Zooms in on the plate, either by hand or by following the highest-numbered line's tram.
 import extra/zoomable { Zoom, Zoomable }
 import ./engraving/tram { placement }
 import ./plate { Plate }

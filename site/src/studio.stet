@@ -163,7 +163,7 @@ table explanation(refusal: Refusal) -> Str {
   :too_short        => "That's too short for a tram. Drag sideways to lay a track."
   :too_many_tracks  => "The valley has room for six lines. Rub one out first."
   :nothing_to_erase => "There's no track or river there. To change the ground, draw over it."
-  :no_line_near => "Start on the line that you want to change."
-  :too_narrow => "Drag sideways along the line."
-  :too_steep => "That's too steep for a tram. Start further back."
+  :no_line_near     => "Start on the line that you want to change."
+  :too_narrow       => "Drag sideways along the line."
+  :too_steep        => "That's too steep for a tram. Start further back."
 }

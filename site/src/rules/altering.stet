@@ -1,5 +1,5 @@
 // What Alter makes of a line, or of two that it joins.
-import ./grading { eased, laid, shortfall, steepest }
+import ./grading { eased, is_climbable, laid, shortfall, steepest }
 import ./grid { Height, nearest_height }
 import ./stroke { Stroke }
 import ./track { Track, shortest_track }
@@ -20,6 +20,11 @@ pub fn Sides.can_be_linked(self, stroke: Stroke) -> Bool {
 
 // The one line that's made of both sides and the stroke.
 pub fn Sides.linked(self, stroke: Stroke, valley: Valley) -> Track {
+  proved require is_climbable(@left.rails) and is_climbable(@right.rails) and @can_be_linked(stroke)
+  proved require stroke.leftmost() - 10 < @left.to() and @right.from <= stroke.rightmost() + 10
+  proved require @left.from <= @right.from and @left.to() <= @right.to()
+  claim is_climbable(result.rails) and @are_linked_by(result, stroke)
+
   (before, after) = anchors(stroke)
   wish = @wished(stroke, valley)
   (from, to) = (min(@left.from, wish.from), max(@right.to(), wish.to()))
@@ -35,6 +40,20 @@ pub fn Sides.linked(self, stroke: Stroke, valley: Valley) -> Track {
   })
 
   Track { from, rails }
+}
+
+// The line has the old rails wherever they're over 10 m from the stroke. Each of its ends is where
+// it was, unless the stroke went past it, and then it's at most 10 m beyond the stroke.
+pub spec fn Sides.are_linked_by(self, line: Track, stroke: Stroke) -> Bool {
+  (first, last) = (stroke.leftmost(), stroke.rightmost())
+  line.has_rails_of(@left, @left.from, first - 10)
+    and line.has_rails_of(@right, last + 11, @right.to())
+    and (if first < @left.from {
+      first - 10 <= line.from <= first
+    } else {
+      line.from == @left.from
+    })
+    and (if last >= @right.to() { last < line.to() <= last + 11 } else { line.to() == @right.to() })
 }
 
 // The nearest column on each side of the stroke whose rails must stay.
@@ -57,6 +76,13 @@ fn within_climb(height: Height, column: Int, track: Track, anchor: Int) -> Heigh
 // The rails that the stroke asks for between the anchors. It gives way before it's smoothed, so
 // that this leaves no sharp ridge, and the result may have to give way a little more.
 fn Sides.wished(self, stroke: Stroke, valley: Valley) -> Track {
+  claim is_climbable(result.rails)
+  claim stroke.leftmost() - 10 <= result.from <= stroke.leftmost()
+  claim stroke.rightmost() < result.to() <= stroke.rightmost() + 11
+  claim stroke.leftmost() < @left.from or result.from == max(@left.from, stroke.leftmost() - 10)
+  claim stroke.rightmost() >= @right.to()
+    or result.to() == min(@right.to(), stroke.rightmost() + 11)
+
   (first, last, profile) = (stroke.leftmost(), stroke.rightmost(), stroke.profile())
   (before, after) = anchors(stroke)
   drawn = List.filled_by(profile.size, at => @given_way(profile[at], first + at, before, after))

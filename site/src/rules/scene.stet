@@ -6,6 +6,7 @@ import ./cutting { pieces }
 import ./grading { is_climbable, lay_track }
 import ./grid { Column, Height, Spot, columns, meter, nearest_height }
 import ./line { Line, sound_line_keeps_clear }
+import ./reworking { is_altered, is_cut, keeps_far_rails, refusal_due }
 import ./site { Site }
 import ./stroke { Stroke, smoothed }
 import ./taking { facing_line, nearest_line }
@@ -139,6 +140,18 @@ pub fn Scene.paint(edit self, brush: Brush, stroke: Stroke) {
   claim if brush == :track and succeeds {
     @tracks.size == kept + 1 and @tracks[..kept] == (old @tracks)[..kept] and not @is_sample
   }
+
+  // Alter and Cut do just what reworking.stet says, and make a sample's lines the visitor's own.
+  claim if brush is :alter | :cut {
+    keeps_far_rails(old @tracks, @tracks, stroke)
+      and match refusal_due(old @tracks, brush, stroke) {
+        some(refusal) => fails refusal
+        none => succeeds and not @is_sample
+      }
+  }
+
+  claim if brush == :alter and succeeds { is_altered(old @tracks, @tracks, stroke) }
+  claim if brush == :cut and succeeds { is_cut(old @tracks, @tracks, stroke) }
 
   match brush {
     :ground => @shape_ground(stroke)

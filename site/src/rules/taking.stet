@@ -6,11 +6,56 @@ const grasp = 10 * meter
 
 // The place in the list of the line whose rails are nearest, if any are within reach.
 pub fn nearest_line(tracks: [Track], spot: Spot) -> Size? {
+  claim match result {
+    some(place) => place < tracks.size and any column in tracks[place].from..tracks[place].to() {
+      every rival, track in tracks {
+        every other in track.from..track.to() {
+          wins(squared(tracks[place], column, spot), place, squared(track, other, spot), rival)
+        }
+      }
+    }
+    none => every track in tracks {
+      every column in track.from..track.to() { squared(track, column, spot) > 1000 * 1000 }
+    }
+  }
+
+  claim if result is some(place) {
+    tracks[place].from - 10 <= spot.column < tracks[place].to() + 10
+  }
+
   nearest(tracks.map(track => some(distance_to_rails(track, spot))))
 }
 
 // The other line whose end is nearest to a spot past an end of the taken one, and faces it.
 pub fn facing_line(tracks: [Track], taken: Size, spot: Spot) -> Size? {
+  proved require taken < tracks.size
+
+  spec is_past = not tracks[taken].crosses(spot.column)
+  spec is_leftward = spot.column < tracks[taken].from
+  claim match result {
+    some(place) => is_past
+      and place < tracks.size
+      and place != taken
+      and every rival, track in tracks {
+        rival == taken
+          or wins(
+            to_end(tracks[place], is_leftward, spot),
+            place,
+            to_end(track, is_leftward, spot),
+            rival,
+          )
+      }
+    none => not is_past or every rival, track in tracks {
+      rival == taken or to_end(track, is_leftward, spot) > 1000 * 1000
+    }
+  }
+
+  claim if result is some(place) {
+    -10
+      <= spot.column - (if is_leftward { tracks[place].to() - 1 } else { tracks[place].from })
+      <= 10
+  }
+
   if tracks[taken].crosses(spot.column) { return none }
 
   nearest(List.filled_by(tracks.size, place => {
@@ -20,18 +65,55 @@ pub fn facing_line(tracks: [Track], taken: Size, spot: Spot) -> Size? {
   }))
 }
 
+// Whether a line is within 10 m, and is nearer than a rival, or as near with no lower number.
+spec fn wins(distance: Int, place: Int, rival_distance: Int, rival: Int) -> Bool {
+  distance <= 1000 * 1000
+    and (distance < rival_distance or (distance == rival_distance and place >= rival))
+}
+
+// A stroke that goes left meets a line's right end.
+spec fn to_end(track: Track, is_leftward: Bool, spot: Spot) -> Int {
+  squared(track, if is_leftward { track.to() - 1 } else { track.from }, spot)
+}
+
+spec fn squared(track: Track, column: Int, spot: Spot) -> Int {
+  (across, up) = (100 * (column - spot.column), track.rail(column) - spot.height)
+  across * across + up * up
+}
+
 // Of two that are as near, this is the later.
 fn nearest(distances: [Int?]) -> Size? {
+  claim is_nearest(result, distances, distances.size)
+
   var found: Size? = none, least = grasp * grasp
   for place, candidate in distances {
+    invariant is_nearest(found, distances, place)
+    invariant if found is some(best) { distances[best] == least } else { least == grasp * grasp }
+
     if candidate is some(distance) and distance <= least { (found, least) = (place, distance) }
   }
 
   found
 }
 
+spec fn is_nearest(found: Size?, distances: [Int?], count: Int) -> Bool {
+  require 0 <= count <= distances.size
+
+  match found {
+    some(place) => place < count and distances[place] is some(least) and every rival in 0..count {
+      if distances[rival] is some(distance) { wins(least, place, distance, rival) }
+    }
+    none => every rival in 0..count {
+      if distances[rival] is some(distance) { distance > 1000 * 1000 }
+    }
+  }
+}
+
 // Distances are in centimeters, and are left squared, so that a tie is exact.
 fn distance_to_rails(track: Track, spot: Spot) -> Int {
+  claim any column in track.from..track.to() { result == squared(track, column, spot) }
+  claim every column in track.from..track.to() { result <= squared(track, column, spot) }
+
   var least = distance_to_meter(track, track.from, spot)
   for column in track.from..track.to() {
     least = min(least, distance_to_meter(track, column, spot))

@@ -27,6 +27,11 @@ pub spec fn Track.runs_past(self, post: Int) -> Bool { @crosses(post - 1) and @c
 // Past either end, this is the height of that end.
 pub fn Track.rail(self, column: Int) -> Height { @rails[column.clamp(@from, @to() - 1) - @from] }
 
+// Whether this has the other's rails, at the same heights, from one post to another.
+pub spec fn Track.has_rails_of(self, other: Track, from: Int, to: Int) -> Bool {
+  every column in from..to { @crosses(column) and @rail(column) == other.rail(column) }
+}
+
 // Every rule finds the rails through these functions, and so would share a mistake in them.
 pub proof fn rails_are_found(track: Track, column: Int) {
   claim track.to() - track.from == track.rails.size
