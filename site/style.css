@@ -123,7 +123,7 @@ figcaption {
 .surface:focus-visible { outline: 2px solid var(--primary); outline-offset: -2px }
 .pencil, .nib { fill: none; stroke: #a8382c; stroke-width: 30; stroke-linejoin: round }
 .surface:not(.drawing:focus-visible) .nib { display: none }
-
+.highlight { fill: none; stroke: #f0a50099; stroke-width: 320; stroke-linejoin: round; pointer-events: none }
 
 /* This gives each sheet a layer. Naming `transform` would too, but would blur it when zoomed. */
 .sheet { overflow: visible; will-change: opacity }

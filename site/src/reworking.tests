@@ -97,3 +97,57 @@ test "a join that's too steep is explained, and one that isn't leaves one tram" 
   draw(tab, "Alter", [(90, 40), (120, 62)])
   expect caption(tab).starts_with("240 meters") and tab.count(css(".tram")) == 1
 }
+
+// The two ends of each highlighted line, in the picture's own units.
+fn highlights(tab: BrowserTab) -> List<Text> {
+  List.filled_by(tab.count(css(".highlight")), at => {
+    points = tab.attribute(css(".highlight:nth-of-type({at + 1})"), "points") else ""
+    numbers = points.split(' ').list()
+    "{numbers[..2].join(",")} to {numbers[numbers.size - 2..].join(",")}"
+  })
+}
+
+test "the line that's taken is highlighted through a cut or a join, and only then" {
+  set_time_limit(240s)
+  tab = open_blank_plate()
+  for (from, to, height) in [(140, 200, 35), (20, 200, 5), (20, 100, 35)] {
+    draw(tab, "Track", [(from, height), (to, height)])
+  }
+
+  start_drawing(tab, "Cut", [(50, 12)])
+  expect highlights(tab) == ["2050,13000 to 20050,13000"]
+  move_to(tab, (70, 35))
+  wait(50ms)
+  expect highlights(tab) == ["2050,13000 to 4950,13000", "7150,13000 to 20050,13000"]
+  tab.press("escape")
+  tab.pointer_up()
+  expect highlights(tab).is_empty()
+
+  start_drawing(tab, "Alter", [(90, 35), (120, 35)])
+  wait(50ms)
+  expect highlights(tab) == ["2050,10000 to 12050,10000"]
+  move_to(tab, (140, 35))
+  wait(50ms)
+  expect highlights(tab) == ["2050,10000 to 20050,10000"]
+  tab.pointer_up()
+  expect highlights(tab).is_empty()
+
+  for (tool, height) in [("Alter", 46), ("Track", 35)] {
+    start_drawing(tab, tool, [(90, height), (120, 35)])
+    wait(50ms)
+    expect highlights(tab).is_empty() and tab.count(css(".pencil")) == 1
+    tab.pointer_up()
+  }
+}
+
+test "a print that's saved during a stroke has no highlight" {
+  tab = open_tab("/")
+  tab.click("Stop the tram")
+  tab.click("Save a print")
+  tab.press_in(surface(), "c")
+  for _ in 0..12 { tab.press("down") }
+  tab.press("space")
+  expect highlights(tab).size == 1
+  tab.fire_event("Save a print", "click")
+  expect highlights(tab).size == 1 and tab.downloads()[1].text() == tab.downloads()[0].text()
+}

@@ -7,6 +7,8 @@ import ./rules/grid { Spot }
 import ./rules/presets { Preset }
 import ./rules/scene { Brush, Refusal, Scene }
 import ./rules/stroke { Stroke }
+import ./rules/taking { facing_line, nearest_line }
+import ./rules/track { Track }
 
 const portfolio_size = 5
 
@@ -42,7 +44,11 @@ pub live can_undo = @history.can_undo()
 pub live can_redo = @history.can_redo()
 
 // This includes the stroke that's under way, so the arches grow behind the brush.
-pub live plan = previewed(@finished, @engraved_gesture).plan()
+live draft = previewed(@finished, @engraved_gesture)
+pub live plan = @draft.plan()
+
+// The line that Alter or Cut has taken, as the stroke has left it so far.
+pub live tracks_in_hand = in_hand(@finished.tracks, @draft.tracks, @engraved_gesture else @gesture)
 
 // Engraving the plate takes longer than a frame. So the pencil line follows every move, and the
 // engraving catches up with it after a pause, which leaves time to hear the pointer.
@@ -55,13 +61,24 @@ task follow_the_brush {
   }
 }
 
-fn previewed(take draft: Scene, under_way: Gesture?) -> Scene {
+fn previewed(take scene: Scene, under_way: Gesture?) -> Scene {
   if under_way is some(held) {
     // A refusal leaves the scene as it was, and is explained when the brush is lifted.
-    draft.paint(held.brush, held.stroke) catch Refusal(_) {}
+    scene.paint(held.brush, held.stroke) catch Refusal(_) {}
   }
 
-  draft
+  scene
+}
+
+fn in_hand(before: [Track], after: [Track], under_way: Gesture?) -> List<Track> {
+  held = under_way else return []
+  if held.brush is not :alter | :cut { return [] }
+  place = nearest_line(before, held.stroke.start()) else return []
+  added = after.size - before.size
+  if held.brush == :cut or added == 0 { return after[place..place + 1 + added] }
+
+  joined = facing_line(before, place, held.stroke.finish()) else panic("only a join loses a line")
+  [after[min(place, joined)]]
 }
 
 pub fn pick_up(chosen: Brush?) {

@@ -1,6 +1,7 @@
 // The clear sheet on top of the plate, which turns a pointer or the keyboard into strokes.
 import ./engraving/pen { view_box }
 import ./rules/grid { Spot, columns, meter, nearest_column, sky_height }
+import ./rules/track { Track }
 import ./studio
 
 // The brush keeps this far from the top and the bottom, so that a tram stays in the picture.
@@ -49,11 +50,17 @@ pub view Surface(on.aim: Spot) {
     on.keyup={if event.key == "Tab" and studio.brush is not none { on.aim(@nib) }}
     on.blur={lose(keyboard)}
   >
+    for i, track in studio.tracks_in_hand key i { <Highlight track={track}/> }
     if studio.gesture is some(gesture) {
       <polyline class="pencil" points={gesture.stroke.spots.map(coordinates).join(" ")}/>
     }
     <circle class="nib" r="130" transform="translate({coordinates(@nib)})"/>
   </svg>
+}
+
+view Highlight(track: Track) {
+  spots = List.filled_by(track.rails.size, at => Spot { column: track.from + at, height: track.rails[at] })
+  <polyline class="highlight" points={spots.map(coordinates).join(" ")}/>
 }
 
 fn press(event: PointerEvent) {
