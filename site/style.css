@@ -134,6 +134,21 @@ figcaption {
 
 .steam { fill: #fffdf6; stroke: #746c60; stroke-width: 8 }
 
+.signpost { fill: none; stroke: var(--ink); stroke-width: 50; stroke-linecap: round }
+.signboard rect { fill: #d9a679; stroke: var(--ink); stroke-width: 36 }
+.signboard rect + rect { fill: #fbf6e9; stroke-width: 14 }
+
+.signboard text {
+  fill: var(--ink);
+  font-size: 920px;
+  font-variant-numeric: lining-nums;
+  font-weight: 700;
+  text-anchor: middle;
+}
+
+/* A board has room to be read on a phone, and on a larger plate it needs less. */
+@container (min-width: 40rem) { .signboard { scale: 0.62 } }
+
 .still .mist { animation-play-state: paused }
 
 @keyframes drift { from { translate: -0.8% } to { translate: 0.8% } }

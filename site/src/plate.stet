@@ -1,10 +1,11 @@
 // The picture, as a stack of sheets from the back to the front.
 import ./engraving/landscape { landscape }
-import ./engraving/pen { Layer, view_box }
+import ./engraving/pen { Layer, Point, centimeters, view_box }
+import ./engraving/signboards { Signboard, board_size, signboards }
 import ./engraving/sky { backdrop, valley_mist }
 import ./engraving/tram
 import ./engraving/works { Works }
-import ./rules/grid { Spot }
+import ./rules/grid { Spot, sky_height }
 import ./rules/line { Line }
 import ./studio
 import ./surface { Surface }
@@ -14,6 +15,7 @@ import ./traffic
 live valley = studio.plan.valley
 live ground = landscape(@valley)
 live built = Works(studio.plan)
+live boards = signboards(studio.plan)
 live car = tram.car()
 live mist = valley_mist() + studio.plan.lines.flat_map(line => tram.mist(line))
 
@@ -35,6 +37,7 @@ pub view Plate(on.aim: Spot) {
       <Sheet><Layers layers={@mist}/></Sheet>
     </div>
     <Sheet><Layers layers={@built.above_mist}/></Sheet>
+    <Sheet><Signboards boards={@boards}/></Sheet>
     <Surface on.aim={on.aim(value)}/>
   </div>
 }
@@ -62,4 +65,30 @@ view Tram(line: Line) {
   <g class="tram" transform={tram.placement(line.track, traffic.seconds).transform()}>
     <Layers layers={@car}/>
   </g>
+}
+
+// All the posts come first, so that none crosses another line's number.
+view Signboards(boards: [Signboard]) {
+  for board in boards key board.number {
+    <polyline class="signpost" points="{coordinates(board.foot)} {coordinates(board.middle)}"/>
+  }
+  for board in boards key board.number {
+    <g transform="translate({coordinates(board.middle)})">
+      <g class="signboard">
+        <Square size={board_size}/>
+        <Square size={board_size - 1.6}/>
+        <text y="310">"{board.number}"</text>
+      </g>
+    </g>
+  }
+}
+
+view Square(size: F64) {
+  side = centimeters(size)
+
+  <rect x={-side / 2} y={-side / 2} width={side} height={side}/>
+}
+
+fn coordinates(point: Point) -> Text {
+  "{centimeters(point.0)} {sky_height - centimeters(point.1)}"
 }

@@ -1,4 +1,4 @@
-import test_tabs { BrowserTab, css, open_tab }
+import test_tabs { BoundingBox, BrowserTab, css, open_tab }
 import ./hand { draw, open_blank_plate, open_plate }
 import ./readback { marks }
 
@@ -53,4 +53,53 @@ test "the page has the print's layers, in the same order" {
   }
 
   expect shown.size > 100 and shown == printed
+}
+
+fn is_inside(inner: BoundingBox, outer: BoundingBox) -> Bool {
+  outer.x <= inner.x <= outer.x + outer.width - inner.width
+    and outer.y <= inner.y <= outer.y + outer.height - inner.height
+}
+
+test "six signboards are whole, apart and in front of the mist, and can be read on a phone" {
+  set_time_limit(240s)
+  tab = open_blank_plate()
+  tab.click("Stop the tram")
+  for number in 1..=6 {
+    draw(tab, "Track", [(0, 20 * number), (239, 20 * number)])
+    expect tab.count(css(".mist ~ svg .signboard")) == if number == 1 { 0 } else { number }
+  }
+
+  draw(tab, "Cut", [(100, 60), (139, 60)])
+  expect tab.is_visible("The valley has room for six lines. Rub one out first.")
+  for (width, height) in [(1280, 800), (390, 800), (740, 360)] {
+    tab.resize(width, height)
+    expect tab.texts(css(".signboard")) == ["1", "2", "3", "4", "5", "6"]
+    plate = tab.bounding_box(css(".plate"))
+    squares = tab.bounding_boxes(css(".signboard rect:first-child"))
+    for place, digit in tab.bounding_boxes(css(".signboard text")) {
+      expect digit.height >= 14.0 and digit.width < squares[place].width
+      expect is_inside(squares[place], plate)
+      expect not squares[..place].any(other => other.overlaps(squares[place]))
+      expect place == 0 or squares[place].y < squares[place - 1].y
+    }
+  }
+}
+
+test "a cut sample's lines are kept and numbered on the page, but not in the print" {
+  set_time_limit(120s)
+  tab = open_tab("/")
+  expect tab.count(css(".signboard")) == 0
+  draw(tab, "Cut", [(100, 81), (125, 83)])
+  draw(tab, "Track", [(0, 120), (239, 120)])
+  for _ in 0..2 {
+    expect tab.texts(css(".signboard")) == ["1", "2", "3"]
+    expect tab.has_text(css("figcaption"), "454 meters")
+    tab.reload()
+  }
+
+  // The print's only text is its caption, and its only rectangles are its paper and its frame.
+  tab.click("Save a print")
+  file = tab.downloads()[0].text()
+  expect ["<text", "<rect", "<polyline"].map(tag => file.split_text(tag).list().size - 1)
+    == [1, 2, 0]
 }

@@ -58,7 +58,7 @@ test "Alter lengthens a line, which keeps its one tram, in one step of Undo" {
   expect tab.is_visible("Start on the line that you want to change.")
   draw(tab, "Alter", [(130, 60), (235, 60)])
   expect caption(tab) == "240 meters of tramway, with 32 arches in 2 tiers"
-  expect tab.count(css(".tram")) == 1
+  expect tab.count(css(".tram")) == 1 and tab.count(css(".signboard")) == 0
   tab.click("Undo")
   expect caption(tab) == "121 meters of tramway, with 16 arches in 2 tiers"
 }
