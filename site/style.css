@@ -170,12 +170,31 @@ h2 {
   text-transform: uppercase;
 }
 
+/* Here the table's rows are cards. Each has its figures on one line, and its notes on one or two. */
+@media (max-width: 48rem) {
+  .report tbody tr:has(.numeric) {
+    display: flex;
+    flex-flow: row wrap;
+    align-items: baseline;
+    gap: 0 0.6rem;
+    padding-block: 0.5rem;
+
+    td { flex: none; width: auto; margin: 0; padding: 0; font-size: 0.85rem; line-height: 1.4 }
+    td:first-child { flex: auto }
+    td:nth-child(3) { min-width: 4.8rem }
+    td:nth-child(4) { min-width: 5.6rem }
+    td:last-child { flex: 100% }
+    &::before, &::after, td::before { content: none }
+    .numeric::before { all: unset; content: attr(data-label) " "; color: var(--faded-ink); font-size: 0.75rem }
+  }
+}
+
 @media (max-width: 52rem) and (orientation: portrait) {
   .studio { grid-template: "header" "plate" "actions" "report" "rules" / minmax(0, 1fr); padding: 0.6rem }
   h1 { margin-bottom: 0.6rem; font-size: 1.2rem }
   h1 small { display: inline; font-size: 1rem }
-  .tools { grid-auto-flow: column; grid-auto-columns: 1fr }
-  .tools button { flex-direction: column; gap: 0.1rem; height: auto; padding: 0.4rem 0; font-size: 0.9rem }
+  .tools { grid-auto-flow: column; grid-auto-columns: auto; gap: 0.2rem }
+  .tools button { flex-direction: column; gap: 0.1rem; min-width: 2.4rem; height: auto; padding: 0.4rem 0; font-size: 0.85rem }
   figcaption { margin-left: 0; font-size: 1rem; text-align: left }
   .hint { min-height: 2lh; align-content: center; margin: 0.3rem 0 }
   .actions { grid-template-columns: 1fr 1fr; margin-top: 0.75rem }

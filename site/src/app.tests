@@ -207,3 +207,22 @@ test "the page fits a phone, either way up" {
     expect not tab.overflows_horizontally(css("html"))
   }
 }
+
+test "all seven tools fit across a phone, and none of their hints moves the plate" {
+  tab = open_tab("/")
+  tab.resize(390, 800)
+  tools = tab.texts(css(".tools button"))
+  expect tools == ["Ground", "River", "Track", "Alter", "Cut", "Rub out", "Look"]
+  buttons = tab.bounding_boxes(css(".tools button"))
+  plate = tab.bounding_box(surface())
+  var hints = Set<Text>()
+  for place, button in buttons {
+    expect button.y == buttons[0].y and button.width >= 40.0 and button.x + button.width <= 390.0
+    expect not tab.overflows_horizontally(tools[place])
+    tab.click(tools[place])
+    expect tab.bounding_box(surface()) == plate
+    hints.add(tab.texts(css(".hint"))[0])
+  }
+
+  expect hints.size == 7 and not tab.overflows_horizontally(css("html"))
+}
