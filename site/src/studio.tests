@@ -38,9 +38,9 @@ test "the work of any brush outlasts a tour of every plate, and a reload" {
   open_plate(tab, "Rival companies")
   sample = tab.stored(:local, "scene")
 
-  // This puts the brush on the upper line, where the eraser has something to take.
+  // This puts the brush on the upper line, where the eraser, Alter and Cut have something to take.
   for _ in 0..5 { tab.press_in(surface(), "down") }
-  scribble(tab, each("Ground", "River", "Track", "Rub out"))
+  scribble(tab, each("Ground", "River", "Track", "Alter", "Cut", "Rub out"))
   drawing = tab.stored(:local, "scene")
   expect drawing != sample
   for preset in Preset.all { open_plate(tab, preset.title) }
@@ -225,7 +225,8 @@ fn saves_after(step: Str, is_heard: Bool) -> List<Text?> {
 
 test "each step starts from the newest save, whether or not this tab has heard of it" {
   set_time_limit(240s)
-  step = each("Ground", "River", "Track", "Rub out", "Undo", "Redo", "A blank plate")
+  step =
+    each("Ground", "River", "Track", "Alter", "Cut", "Rub out", "Undo", "Redo", "A blank plate")
   expect saves_after(step, false) == saves_after(step, true)
 }
 
