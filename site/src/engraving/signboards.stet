@@ -4,8 +4,7 @@ import ../rules/scene { Plan }
 import ../rules/track { Track }
 import ../rules/tunnel { mouths }
 import ./deck { rail_at }
-import ./noise { whole }
-import ./pen { Point, plate_height }
+import ./pen { Point, plate_height, plate_width }
 
 // A board is square, and needs to be this large to be read on a phone.
 pub const board_size = 10.0
@@ -21,44 +20,52 @@ const below = -7.0
 // Its post goes from its middle to `foot`, which is on its line's rails.
 pub data Signboard { number: Int, middle: Point, foot: Point }
 
-// Each board takes the best place that the earlier ones have left. There's always one, since the
-// places go right across the plate, and five boards can block under half of them.
+// Each board takes the best place that the earlier ones have left.
 pub fn signboards(plan: Plan) -> List<Signboard> {
   if plan.lines.size < 2 { return [] }
 
   sights = landmarks(plan)
   var boards = List<Signboard>()
-  for place, line in plan.lines {
-    best = places(line.track, place + 1)
-      .filter(board => boards.all(other => distance(board.middle, other.middle) >= room))
-      .min_by(board => whole(awkwardness(board, plan, sights)))
-    boards.push(best else panic("the plate has room for six boards"))
-  }
-
+  for _ in plan.lines { boards.push(next_board(boards, plan, sights)) }
   boards
 }
 
-fn places(track: Track, number: Int) -> List<Signboard> {
-  var found = List<Signboard>()
-  for post in 6..=columns - 6 by 2 {
-    foot = F64(post.clamp(track.from + 1, track.to() - 1))
-    rail = rail_at(track, foot)
-    for y in [rail + above, rail + below, rail + above + room, rail + below - room] {
-      if room / 2.0 <= y <= plate_height - room / 2.0 {
-        found.push(Signboard { number, middle: (F64(post), y), foot: (foot, rail) })
+// This looks outward from the middle of the line, at a cost of 1 a meter, until no better place can
+// be left. It always finds one, since five boards can block only about half the plate's width.
+fn next_board(earlier: [Signboard], plan: Plan, sights: [Point]) -> Signboard {
+  track = plan.lines[earlier.size].track
+  middle = (track.from + track.to()) / 2
+  var best: Signboard? = none, least = 0.0
+  for offset in 0..columns by 2 {
+    if best is not none and F64(offset) >= least { break }
+    for post in [middle - offset, middle + offset] {
+      for board in places(track, post, earlier.size + 1) {
+        if earlier.any(other => distance(board.middle, other.middle) < room) { continue }
+        cost = F64(offset) + awkwardness(board, plan, sights)
+        if best is none or cost < least { (best, least) = (board, cost) }
       }
     }
   }
 
-  found
+  best else panic("the plate has room for six boards")
+}
+
+// The places over and under a post where a board would be whole on the plate.
+fn places(track: Track, post: Int, number: Int) -> List<Signboard> {
+  (x, foot) = (F64(post), F64(post.clamp(track.from + 1, track.to() - 1)))
+  if not (room / 2.0 <= x <= plate_width - room / 2.0) { return [] }
+
+  rail = rail_at(track, foot)
+  [rail + above, rail + below, rail + above + room, rail + below - room]
+    .filter(y => room / 2.0 <= y <= plate_height - room / 2.0)
+    .map(y => Signboard { number, middle: (x, y), foot: (foot, rail) })
 }
 
 // A board should be by its line, and not be taken for another's or hide a landmark. After that,
-// it's best standing over the middle of its line.
+// it's better standing than hanging.
 fn awkwardness(board: Signboard, plan: Plan, sights: [Point]) -> F64 {
-  ((x, y), track) = (board.middle, plan.lines[board.number - 1].track)
-  stray = (x - board.foot.0).abs() + max(0.0, (y - board.foot.1).abs() - above)
-  var cost = 100.0 * stray + (x - F64(track.from + track.to()) / 2.0).abs()
+  (x, y) = board.middle
+  var cost = 100.0 * ((x - board.foot.0).abs() + max(0.0, (y - board.foot.1).abs() - above))
   if y < board.foot.1 { cost += 60.0 }
   for sight in sights {
     cost += 20.0 * max(0.0, room - distance(board.middle, sight))

@@ -3,6 +3,7 @@ import ../rules/sites { level_track, over_plain }
 import ../rules/line { Line }
 import ../rules/sketches { level_lines, sketch }
 import ../rules/valley { Valley }
+import ./noise { whole }
 import ./picture { grazed }
 
 test "a lone line has no board" {
