@@ -59,7 +59,11 @@ pub view Surface(on.aim: Spot) {
 }
 
 view Highlight(track: Track) {
-  spots = List.filled_by(track.rails.size, at => Spot { column: track.from + at, height: track.rails[at] })
+  spots = List.filled_by(track.rails.size, at => Spot {
+    column: track.from + at,
+    height: track.rails[at],
+  })
+
   <polyline class="highlight" points={spots.map(coordinates).join(" ")}/>
 }
 

@@ -27,9 +27,17 @@ pub fn Stroke.extend_to(edit self, end: Spot) {
   }
 }
 
-pub fn Stroke.start(self) -> Spot { @spots[0] }
+pub fn Stroke.start(self) -> Spot {
+  claim result == @spots.first()
 
-pub fn Stroke.finish(self) -> Spot { @spots[@spots.size - 1] }
+  @spots[0]
+}
+
+pub fn Stroke.finish(self) -> Spot {
+  claim result == @spots.last()
+
+  @spots[@spots.size - 1]
+}
 
 pub fn Stroke.leftmost(self) -> Column {
   claim every spot in @spots { result <= spot.column }
