@@ -46,14 +46,11 @@ pub fn Sides.linked(self, stroke: Stroke, valley: Valley) -> Track {
 // it was, unless the stroke went past it, and then it's at most 10 m beyond the stroke.
 pub spec fn Sides.are_linked_by(self, line: Track, stroke: Stroke) -> Bool {
   (first, last) = (stroke.leftmost(), stroke.rightmost())
+  (grows_left, grows_right) = (first < @left.from, last >= @right.to())
   line.has_rails_of(@left, @left.from, first - 10)
     and line.has_rails_of(@right, last + 11, @right.to())
-    and (if first < @left.from {
-      first - 10 <= line.from <= first
-    } else {
-      line.from == @left.from
-    })
-    and (if last >= @right.to() { last < line.to() <= last + 11 } else { line.to() == @right.to() })
+    and (if grows_left { first - 10 <= line.from <= first } else { line.from == @left.from })
+    and (if grows_right { last < line.to() <= last + 11 } else { line.to() == @right.to() })
 }
 
 // The nearest column on each side of the stroke whose rails must stay.

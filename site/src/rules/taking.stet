@@ -32,28 +32,23 @@ pub fn facing_line(tracks: [Track], taken: Size, spot: Spot) -> Size? {
 
   spec is_past = not tracks[taken].crosses(spot.column)
   spec is_leftward = spot.column < tracks[taken].from
-  claim match result {
-    some(place) => is_past
-      and place < tracks.size
-      and place != taken
-      and every rival, track in tracks {
-        rival == taken
-          or wins(
-            to_end(tracks[place], is_leftward, spot),
-            place,
-            to_end(track, is_leftward, spot),
-            rival,
-          )
-      }
-    none => not is_past or every rival, track in tracks {
+  claim if result is some(place) { place < tracks.size }
+  claim if result is some(place) {
+    distance = to_end(tracks[place], is_leftward, spot)
+    is_past and place != taken and every rival, track in tracks {
+      rival == taken or wins(distance, place, to_end(track, is_leftward, spot), rival)
+    }
+  }
+
+  claim if result is none and is_past {
+    every rival, track in tracks {
       rival == taken or to_end(track, is_leftward, spot) > 1000 * 1000
     }
   }
 
   claim if result is some(place) {
-    -10
-      <= spot.column - (if is_leftward { tracks[place].to() - 1 } else { tracks[place].from })
-      <= 10
+    end = if is_leftward { tracks[place].to() - 1 } else { tracks[place].from }
+    end - 10 <= spot.column <= end + 10
   }
 
   if tracks[taken].crosses(spot.column) { return none }
@@ -87,6 +82,7 @@ fn nearest(distances: [Int?]) -> Size? {
 
   var found: Size? = none, least = grasp * grasp
   for place, candidate in distances {
+    // It has found the nearest of those so far.
     invariant is_nearest(found, distances, place)
     invariant if found is some(best) { distances[best] == least } else { least == grasp * grasp }
 
