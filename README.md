@@ -45,6 +45,8 @@ are listed at the foot of the page.
   boards and no highlight.
 - On a phone 390 pixels wide, all seven tools fit, and a row of the report takes three lines at most.
 
+"The rules" below says which of these are proved, and which are only tested.
+
 ## The rules
 
 The valley is 240 m wide and is planned a meter at a time. It's **proved** that every scene gets a
@@ -85,6 +87,12 @@ These are **proved** too.
   sample's, and no stroke turns your drawing back into a sample.
 - A river floods every meter that its stroke crosses, and dries none. The eraser takes just the tracks
   that it comes within 3 m of.
+- Alter and Cut take the line, and Alter joins the end, that "Altering and cutting" says. A stroke gets
+  just the first refusal that applies. Otherwise it's carried out, and the drawing is yours.
+- Cut leaves just the pieces that it should, at their old heights. Alter leaves one line that covers the
+  stroke and both of a join's lines. An end moves only if the stroke went past it, and then to at most
+  10 m beyond the stroke. The lines are numbered as above, and the other lines, the ground and the
+  rivers stay as they were. So do all rails more than 10 m to the left or right of the stroke.
 - The engraver chooses iron for just those meters of a tunnel that are in a river's columns, and a
   collar for just those mouths whose portal would reach them. Otherwise it chooses stone and portals,
   or bare rock if the tunnel is under 4 m long. Drawing what it chose is only tested.
@@ -108,6 +116,11 @@ These are **only tested**.
   code with the planner checks that, and the cost, on the rough sites and the shared ones.
 - The caption, the report and the print agree with the plan, and the page plans the scene it shows.
 - Ground and tracks follow the stroke, and a river is no wider than its stroke, or than 5 m for a dab.
+- Within 10 m of Alter's stroke, the proofs say only that a tram can climb the rails. That they follow
+  the stroke, ease into the old rails and are carried on to a hill or the edge is tested by examples. A
+  model that shares no code with the two tools checks the rest again, on 200 crowded plates.
+- The highlight, the signboards and the page's fit on a phone. The boards are measured in 200 valleys,
+  and with six lines in one corner.
 - An eraser that touches no track takes just the rivers that are engraved within 3 m of it.
 - Neither the brushes nor the engraver panics.
 - The tram, zooming, the keys, Undo and saving. That includes the earlier drawings, the notice of an
@@ -164,18 +177,30 @@ The owner has settled these.
   the plate, it's taken to rest on something beyond. A gap that's too low for an arch gets a girder
   too.
 - A stroke is smoothed, and an end within 10 m of a hill or of the edge is carried on to it.
+- Alter gives way only to rails that must stay, and to its own steepness. Where a line ends within 10 m
+  of the stroke, its last meters ease toward their old height as far as one in two allows.
+- Altered rails go no higher or lower than the stroke and the old rails did. Where the stroke meets the
+  old rails at an angle, the corner is rounded on both sides.
+- A stroke of Alter that's allowed makes a sample yours, even if it leaves the rails where they were.
+- The highlight follows the line as it's changed, so it covers both pieces of a split, and all of a join.
+- A signboard stands on a post over the middle of its line. It moves along, or hangs below, to keep off
+  other lines, tunnel mouths and balloons where there's room. It's smaller on a wide plate.
+- Track's hint mentions Alter once a line is your own. A sample's hint is as it was.
 - There are at most six lines, each at least 10 m long.
 
 ## The code
 
 In site/src, rules/ plans the works and has no vars or views. Start with `Scene.plan` in scene.stet,
 whose claims lead to `is_worn_from` in valley.stet, and the `is_sound` functions in line.stet and
-bridge.stet. thrift.stet says what the cheapest bridge is. The spec functions and the model in
-spacing.tests repeat the program's numbers on purpose, so that one slip can't change both.
+bridge.stet. thrift.stet says what the cheapest bridge is, and reworking.stet what Alter and Cut
+must do, which taking.stet, altering.stet and cutting.stet carry out. The spec functions and the models
+in spacing.tests and rework_model.tests repeat the program's numbers on purpose, so that one slip can't
+change both.
 engraving/ turns a plan into SVG paths, and asks rules/tunnel.stet what a tunnel is made of.
 studio.stet and traffic.stet have the state, and the other files have the views.
 
 The page uses Stet's look, icons, menus, toasts, shortcuts, data table, zoomable frame and undo. It
 leaves out tooltips, since each of its own buttons has a label, and the tool's hint has to show on a
 touch screen too. It doesn't use extra/gestures for the brush, since that gives pans and pinches,
-and a stroke needs one pointer's whole path.
+and a stroke needs one pointer's whole path. On a phone, style.css packs the data table's cards into
+fewer lines.
