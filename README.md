@@ -26,10 +26,17 @@ are listed at the foot of the page.
 - **Alter.** The rails follow the stroke, smoothed as a new track is, and are eased into the old rails
   within 10 m on either side. They give way where the stroke is too steep, or ends too far above or
   below the rails that must stay. Past an end the line grows, across any gap, and that end is carried
-  on to a hill or the edge as a new track's is.
-- **Joining.** If Alter finishes past an end of its line, and within 10 m of another line's facing end,
-  the two become one, with the smaller number. Of several such ends it takes the nearest, and then the
-  higher number.
+  on to a hill or the edge as a new track's is. Where a line ends within 10 m of the stroke, its last
+  meters keep their old slope, raised or lowered with that end of the stroke, as far as the other rules
+  allow.
+- **Joining.** If Alter finishes past an end of its line, it joins the line whose facing end is nearest
+  to the finish, within 10 m. If there's none, it joins the line whose rails are nearest, within 10 m,
+  of those that reach further that way than its own. Of two as near, that's the higher number. The two
+  become one, with the smaller number. The rails ease into the taken line behind the stroke and the
+  other line beyond it, and grow if the stroke passes the other's far end.
+- **A join never costs rails that must stay.** If the other line runs back more than 10 m behind the
+  stroke, other than along the taken line's very rails, a join would remove that part of it. So the
+  stroke joins nothing, and only lengthens its line. Starting further back joins them.
 - **Cut** removes the meters that the stroke crosses, at any height, and any piece that's left shorter
   than 10 m. A cut end is never carried on. The right piece of a split line takes the next number.
 - **Numbers** run from 1 with no gap, and the other lines keep their order. In every rule, the smaller
@@ -177,8 +184,7 @@ The owner has settled these.
   the plate, it's taken to rest on something beyond. A gap that's too low for an arch gets a girder
   too.
 - A stroke is smoothed, and an end within 10 m of a hill or of the edge is carried on to it.
-- Alter gives way only to rails that must stay, and to its own steepness. Where a line ends within 10 m
-  of the stroke, its last meters ease toward their old height as far as one in two allows.
+- Alter gives way only to rails that must stay, and to its own steepness.
 - Altered rails go no higher or lower than the stroke and the old rails did. Where the stroke meets the
   old rails at an angle, the corner is rounded on both sides.
 - A stroke of Alter that's allowed makes a sample yours, even if it leaves the rails where they were.
