@@ -83,20 +83,31 @@ fn Sides.wished(self, stroke: Stroke, valley: Valley) -> Track {
   (first, last, profile) = (stroke.leftmost(), stroke.rightmost(), stroke.profile())
   (before, after) = anchors(stroke)
   drawn = List.filled_by(profile.size, at => @given_way(profile[at], first + at, before, after))
-  leftward = run_out(@left, first, drawn[0], -1, valley)
-  rightward = run_out(@right, last, drawn[drawn.size - 1], 1, valley)
+  var leftward = run_out(@left, first, drawn[0], -1, valley)
+  var rightward = run_out(@right, last, drawn[drawn.size - 1], 1, valley)
   from = first - leftward.size
 
   // Nothing overshoots both the stroke and the old rails, so a tram stays in the picture.
   given = drawn + @left.rails + @right.rails
   (lowest, highest) = (given.min() else drawn[0], given.max() else drawn[0])
 
+  // A line that ends short of an anchor has nothing to ease into, so it keeps its old slope. Where
+  // that would overshoot, it levels off before it's smoothed, which leaves no corner.
+  (eases_left, eases_right) = (@left.crosses(before), @right.crosses(after))
+  if not eases_left {
+    leftward = leftward.map(height => height.clamp(lowest, highest))
+  }
+
+  if not eases_right {
+    rightward = rightward.map(height => height.clamp(lowest, highest))
+  }
+
   var rails = laid(leftward.reversed() + drawn + rightward)
   for at in 0..rails.size {
     column = from + at
     var height = Int(rails[at])
-    if @left.from <= column < first { height = faded(height, @left, column, first - column) }
-    if last < column < @right.to() { height = faded(height, @right, column, column - last) }
+    if eases_left and column < first { height = faded(height, @left, column, first - column) }
+    if eases_right and column > last { height = faded(height, @right, column, column - last) }
     rails[at] = height.clamp(lowest, highest)
   }
 

@@ -86,7 +86,49 @@ test "rails that turn back from a climbing stroke do so over a rounded summit" {
 test "near the end of a line, no rails must stay, so the stroke doesn't give way" {
   var scene = level_lines([(50, 150, 60)])
   sketch(edit scene, :alter, [(60, 70), (140, 70)])
-  expect extents(scene) == [(50, 101)] and is_level(scene.tracks[0], 60, 140, 70)
+  expect extents(scene) == [(50, 101)] and is_level(scene.tracks[0], 50, 150, 70)
+}
+
+test "a line's last meters are raised or lowered with the stroke, and make no hook" {
+  var raised = level_lines([(0, 239, 60)]), lowered = level_lines([(0, 239, 60)])
+  sketch(edit raised, :alter, [(150, 60), (230, 80)])
+  sketch(edit lowered, :alter, [(90, 60), (9, 40)])
+  for track in raised.tracks + lowered.tracks { expect track.rails == track.rails.sorted() }
+  expect 7900 <= raised.tracks[0].rail(239) <= 8000
+  expect 4000 <= lowered.tracks[0].rail(0) <= 4100
+}
+
+test "the last meters keep their old slope at both ends" {
+  var scene = Preset.blank.scene()
+  sketch(edit scene, :track, [(50, 50), (150, 70)])
+  sketch(edit scene, :alter, [(60, 56), (80, 60), (120, 60), (140, 64)])
+  rails = scene.tracks[0].rails
+  expect rails[..11] == List.filled_by(11, at => 5400 + 20 * at)
+  expect rails[90..] == List.filled_by(11, at => 6400 + 20 * at)
+}
+
+test "a line's end moves with a stroke that's 10 m from it, and stays for one that's 11 m" {
+  for (gap, end) in [(10, 6400), (11, 6000)] {
+    var scene = level_lines([(50, 150, 60)])
+    sketch(edit scene, :alter, [(50 + gap, 64), (150 - gap, 64)])
+    expect (scene.tracks[0].rail(50), scene.tracks[0].rail(150)) == (end, end)
+  }
+}
+
+test "last meters that would overshoot the stroke and the old rails level off, with no corner" {
+  var scene = Preset.blank.scene()
+  sketch(edit scene, :track, [(30, 40), (200, 74)])
+  sketch(edit scene, :alter, [(40, 33), (190, 90)])
+  track = scene.tracks[0]
+  expect track.rails == track.rails.sorted() and (track.rail(30), track.rail(200)) == (3300, 9000)
+  expect sharpest_bend(track, 31, 199) < 10
+}
+
+test "after a stroke that's too steep, the last meters climb on toward its end" {
+  var scene = level_lines([(0, 239, 60)])
+  sketch(edit scene, :alter, [(100, 60), (210, 60), (230, 90)])
+  track = scene.tracks[0]
+  expect track.rails == track.rails.sorted() and track.rail(230) < track.rail(239) <= 9000
 }
 
 test "a slope stays straight when it's traced, or drawn on from beyond either end" {
