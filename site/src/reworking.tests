@@ -140,6 +140,21 @@ test "the line that's taken is highlighted through a cut or a join, and only the
   }
 }
 
+test "a stroke that finishes well along another line is highlighted as a join, and is one Undo" {
+  set_time_limit(120s)
+  tab = open_blank_plate()
+  draw(tab, "Track", [(0, 60), (239, 60)])
+  draw(tab, "Cut", [(100, 60), (139, 60)])
+  start_drawing(tab, "Alter", [(80, 60), (160, 60)])
+  wait(50ms)
+  expect highlights(tab) == ["50,7500 to 23950,7500"]
+  tab.pointer_up()
+  expect caption(tab) == "240 meters of tramway, with 32 arches in 2 tiers"
+  expect tab.count(css(".tram")) == 1 and tab.count(css(".signboard")) == 0
+  tab.click("Undo")
+  expect caption(tab) == "200 meters of tramway, with 28 arches in 2 tiers"
+}
+
 test "a print that's saved during a stroke has no highlight" {
   tab = open_tab("/")
   tab.click("Stop the tram")

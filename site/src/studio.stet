@@ -7,7 +7,7 @@ import ./rules/grid { Spot }
 import ./rules/presets { Preset }
 import ./rules/scene { Brush, Refusal, Scene }
 import ./rules/stroke { Stroke }
-import ./rules/taking { facing_line, nearest_line }
+import ./rules/taking { joined_line, nearest_line }
 import ./rules/track { Track }
 
 const portfolio_size = 5
@@ -77,7 +77,7 @@ fn in_hand(before: [Track], after: [Track], under_way: Gesture?) -> List<Track> 
   added = after.size - before.size
   if held.brush == :cut or added == 0 { return after[place..place + 1 + added] }
 
-  joined = facing_line(before, place, held.stroke.finish()) else panic("only a join loses a line")
+  joined = joined_line(before, place, held.stroke) else panic("only a join loses a line")
   [after[min(place, joined)]]
 }
 

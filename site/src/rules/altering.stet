@@ -11,6 +11,11 @@ const easing_columns = 10
 // The old rails on each side of a stroke. They're the same line, unless the stroke joins two.
 pub data Sides { left: Track, right: Track }
 
+// The two ends of the old rails. Behind the stroke, a joined line may run on past the taken one.
+fn Sides.from(self) -> Int { min(@left.from, @right.from) }
+
+fn Sides.to(self) -> Int { max(@left.to(), @right.to()) }
+
 // Whether a tram could climb between the rails that must stay.
 pub fn Sides.can_be_linked(self, stroke: Stroke) -> Bool {
   (before, after) = anchors(stroke)
@@ -22,12 +27,13 @@ pub fn Sides.can_be_linked(self, stroke: Stroke) -> Bool {
 pub fn Sides.linked(self, stroke: Stroke, valley: Valley) -> Track {
   proved require is_climbable(@left.rails) and is_climbable(@right.rails) and @can_be_linked(stroke)
   proved require stroke.leftmost() - 10 < @left.to() and @right.from <= stroke.rightmost() + 10
-  proved require @left.from <= @right.from and @left.to() <= @right.to()
+  proved require @from() == @left.from or @from() >= stroke.leftmost() - 10
+  proved require @to() == @right.to() or @to() <= stroke.rightmost() + 11
   claim is_climbable(result.rails) and @are_linked_by(result, stroke)
 
   (before, after) = anchors(stroke)
   wish = @wished(stroke, valley)
-  (from, to) = (min(@left.from, wish.from), max(@right.to(), wish.to()))
+  (from, to) = (min(@from(), wish.from), max(@to(), wish.to()))
   rails = List.filled_by(to - from, at => {
     column = from + at
     if column <= before {
@@ -42,19 +48,19 @@ pub fn Sides.linked(self, stroke: Stroke, valley: Valley) -> Track {
   Track { from, rails }
 }
 
-// The line has the old rails wherever they're over 10 m from the stroke. Each of its ends is where
-// it was, unless the stroke went past it, and then it's at most 10 m beyond the stroke.
+// The line has the old rails wherever they're over 10 m from the stroke. It ends where the
+// outermost of them did, unless the stroke went past that, and then at most 10 m beyond the stroke.
 pub spec fn Sides.are_linked_by(self, line: Track, stroke: Stroke) -> Bool {
   (first, last) = (stroke.leftmost(), stroke.rightmost())
-  (grows_left, grows_right) = (first < @left.from, last >= @right.to())
+  (from, to) = (min(@left.from, @right.from), max(@left.to(), @right.to()))
   line.has_rails_of(@left, @left.from, first - 10)
     and line.has_rails_of(@right, last + 11, @right.to())
-    and (if grows_left { first - 10 <= line.from <= first } else { line.from == @left.from })
-    and (if grows_right { last < line.to() <= last + 11 } else { line.to() == @right.to() })
+    and (if first < from { first - 10 <= line.from <= first } else { line.from == from })
+    and (if last >= to { last < line.to() <= last + 11 } else { line.to() == to })
 }
 
 // The nearest column on each side of the stroke whose rails must stay.
-fn anchors(stroke: Stroke) -> (Int, Int) {
+pub fn anchors(stroke: Stroke) -> (Int, Int) {
   (stroke.leftmost() - easing_columns - 1, stroke.rightmost() + easing_columns + 1)
 }
 
@@ -76,15 +82,14 @@ fn Sides.wished(self, stroke: Stroke, valley: Valley) -> Track {
   claim is_climbable(result.rails)
   claim stroke.leftmost() - 10 <= result.from <= stroke.leftmost()
   claim stroke.rightmost() < result.to() <= stroke.rightmost() + 11
-  claim stroke.leftmost() < @left.from or result.from == max(@left.from, stroke.leftmost() - 10)
-  claim stroke.rightmost() >= @right.to()
-    or result.to() == min(@right.to(), stroke.rightmost() + 11)
+  claim stroke.leftmost() < @from() or result.from == max(@from(), stroke.leftmost() - 10)
+  claim stroke.rightmost() >= @to() or result.to() == min(@to(), stroke.rightmost() + 11)
 
   (first, last, profile) = (stroke.leftmost(), stroke.rightmost(), stroke.profile())
   (before, after) = anchors(stroke)
   drawn = List.filled_by(profile.size, at => @given_way(profile[at], first + at, before, after))
-  var leftward = run_out(@left, first, drawn[0], -1, valley)
-  var rightward = run_out(@right, last, drawn[drawn.size - 1], 1, valley)
+  var leftward = @run_out(first, drawn[0], -1, valley)
+  var rightward = @run_out(last, drawn[drawn.size - 1], 1, valley)
   from = first - leftward.size
 
   // Nothing overshoots both the stroke and the old rails, so a tram stays in the picture.
@@ -118,8 +123,9 @@ fn Sides.wished(self, stroke: Stroke, valley: Valley) -> Track {
 // direction. Past the end of the line, it's carried on as a new track is. Otherwise it runs on
 // parallel to the old rails, which rounds the corner between the two without pulling the stroke
 // toward them.
-fn run_out(track: Track, end: Int, height: Height, direction: Int, valley: Valley) -> List<Height> {
-  beyond = if direction < 0 { end - track.from } else { track.to() - 1 - end }
+fn Sides.run_out(self, end: Int, height: Height, direction: Int, valley: Valley) -> List<Height> {
+  track = if direction < 0 { @left } else { @right }
+  beyond = if direction < 0 { end - @from() } else { @to() - 1 - end }
   if beyond < 0 {
     return List.filled(shortfall(valley, end, height, direction), height)
   }

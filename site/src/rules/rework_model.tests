@@ -26,8 +26,14 @@ fn model_nearest(lines: [Meters], spot: Spot) -> Int? {
   near.min().map(best => -best.1)
 }
 
-// The lines that are left. The one that was altered has only its meters that must stay.
-data Outcome { lines: List<Meters>, altered: Int? = none }
+// The lines that are left. The one that was altered has only its meters that must stay, and has to
+// cross the `covered` columns. The remark tells the rarer outcomes apart.
+data Outcome {
+  lines: List<Meters>,
+  altered: Int? = none,
+  covered: List<Int> = [],
+  remark: Text = "",
+}
 
 fn model(lines: [Meters], brush: Brush, stroke: Stroke) -> Outcome {
   crossed = stroke.spots.map(spot => Int(spot.column)).sorted()
@@ -46,17 +52,29 @@ fn model(lines: [Meters], brush: Brush, stroke: Stroke) -> Outcome {
   }
 
   finish = stroke.spots[stroke.spots.size - 1]
-  var ends = List<Meters>()
+  var ends = List<Meters>(), further = List<Meters>(), behind = List<Meters>()
   for i, other in lines {
     ends.push([])
-    if i != place and line.all(meter => meter.0 < finish.column) { ends[i] = other[..1] }
+    further.push([])
+    behind.push([])
+    if i != place and line.all(meter => meter.0 < finish.column) {
+      ends[i] = other[..1]
+      if other.any(far => line.all(meter => meter.0 < far.0)) { further[i] = other }
+      behind[i] = other.filter(meter => meter.0 < first - 10)
+    }
+
     if i != place and line.all(meter => meter.0 > finish.column) {
       ends[i] = other[other.size - 1..]
+      if other.any(far => line.all(meter => meter.0 > far.0)) { further[i] = other }
+      behind[i] = other.filter(meter => meter.0 > last + 10)
     }
   }
 
-  joined = model_nearest(ends, finish) else place
-  both = if joined == place { line } else { (line + lines[joined]).sorted() }
+  facing = model_nearest(ends, finish)
+  wanted = facing else (model_nearest(further, finish) else place)
+  is_spared = facing is none and behind[wanted].any(meter => not line.has(meter))
+  joined = if is_spared { place } else { wanted }
+  both = (line + lines[joined].filter(meter => not line.has(meter))).sorted()
   left = both.filter(meter => meter.0 < first - 10)
   right = both.filter(meter => meter.0 > last + 10)
   for (near, near_height) in left {
@@ -70,7 +88,18 @@ fn model(lines: [Meters], brush: Brush, stroke: Stroke) -> Outcome {
     if i != place and i != joined { after.push(other) }
   }
 
-  Outcome { lines: after, altered: min(place, joined) }
+  Outcome {
+    lines: after,
+    altered: min(place, joined),
+    covered: both.map(meter => meter.0),
+    remark: if is_spared {
+      " spared"
+    } else if joined != place and facing is none {
+      " along"
+    } else {
+      ""
+    },
+  }
 }
 
 // A spot that a brush can reach, up to `slack` meters from the given one each way.
@@ -108,13 +137,14 @@ fn compare(edit scene: Scene, brush: Brush, stroke: Stroke) -> Text {
     for at in 1..built.size { expect (built[at].1 - built[at - 1].1).abs() <= 50 }
     if outcome.altered == place {
       expect stroke.spots.all(spot => track.crosses(spot.column))
+      expect outcome.covered.all(column => track.crosses(column))
       built.retain(meter => meter.0 < stroke.leftmost() - 10 or meter.0 > stroke.rightmost() + 10)
     }
 
     expect built == outcome.lines[place]
   }
 
-  "{brush.name} {scene.tracks.size - lines.size}"
+  "{brush.name} {scene.tracks.size - lines.size}{outcome.remark}"
 }
 
 fn refusal_of(edit scene: Scene, brush: Brush, stroke: Stroke) -> Refusal? {
@@ -139,6 +169,7 @@ test "Alter and Cut agree with the model, and every refusal and outcome is met" 
   }
 
   for outcome in ["alter 0", "alter -1", "cut 1", "cut 0", "cut -1"] { expect met.has(outcome) }
+  expect met.has("alter -1 along") and met.has("alter 0 spared")
   for refusal in [Refusal.no_line_near, :too_narrow, :too_steep, :too_many_tracks] {
     expect met.has(refusal.name)
   }

@@ -9,7 +9,7 @@ import ./line { Line, sound_line_keeps_clear }
 import ./reworking { is_altered, is_cut, keeps_far_rails, refusal_due }
 import ./site { Site }
 import ./stroke { Stroke, smoothed }
-import ./taking { facing_line, nearest_line }
+import ./taking { joined_line, nearest_line }
 import ./track { Track, shortest_track }
 import ./valley { Valley }
 
@@ -206,7 +206,7 @@ fn Scene.take_line(self, stroke: Stroke) -> Size {
 
 fn Scene.alter(edit self, stroke: Stroke) {
   place = @take_line(stroke)
-  other = facing_line(@tracks, place, stroke.finish()) else place
+  other = joined_line(@tracks, place, stroke) else place
   sides = if stroke.finish().column < @tracks[place].from {
     Sides { left: @tracks[other], right: @tracks[place] }
   } else {

@@ -1,5 +1,7 @@
 // Finds the line that a stroke of Alter or Cut is meant for, and the one that it joins.
+import ./altering { anchors }
 import ./grid { Spot, meter }
+import ./stroke { Stroke }
 import ./track { Track }
 
 const grasp = 10 * meter
@@ -24,6 +26,28 @@ pub fn nearest_line(tracks: [Track], spot: Spot) -> Size? {
   }
 
   nearest(tracks.map(track => some(distance_to_rails(track, spot))))
+}
+
+// The line that Alter joins to the taken one.
+pub fn joined_line(tracks: [Track], taken: Size, stroke: Stroke) -> Size? {
+  proved require taken < tracks.size
+
+  if facing_line(tracks, taken, stroke.finish()) is some(place) { return place }
+  place = try further_line(tracks, taken, stroke.finish())
+  if would_lose_rails(tracks[taken], tracks[place], stroke) { none } else { place }
+}
+
+// Behind the stroke, a join has the taken line's rails. The other line may have some there that
+// must stay, and they'd be lost unless they're the very same.
+fn would_lose_rails(taken: Track, other: Track, stroke: Stroke) -> Bool {
+  (before, after) = anchors(stroke)
+  is_leftward = stroke.finish().column < taken.from
+  (from, to) = if is_leftward { (after, other.to()) } else { (other.from, before + 1) }
+  for column in from..to {
+    if not taken.crosses(column) or taken.rail(column) != other.rail(column) { return true }
+  }
+
+  false
 }
 
 // The other line whose end is nearest to a spot past an end of the taken one, and faces it.
@@ -57,6 +81,25 @@ pub fn facing_line(tracks: [Track], taken: Size, spot: Spot) -> Size? {
     other = tracks[place]
     end = if spot.column < tracks[taken].from { other.to() - 1 } else { other.from }
     if place == taken { none } else { some(distance_to_meter(other, end, spot)) }
+  }))
+}
+
+// Of the lines that reach further that way, the one whose rails are nearest to a spot past an end
+// of the taken one.
+pub fn further_line(tracks: [Track], taken: Size, spot: Spot) -> Size? {
+  proved require taken < tracks.size
+
+  line = tracks[taken]
+  if line.crosses(spot.column) { return none }
+
+  nearest(tracks.map(other => {
+    is_further = if spot.column < line.from {
+      other.from < line.from
+    } else {
+      other.to() > line.to()
+    }
+
+    if is_further { some(distance_to_rails(other, spot)) } else { none }
   }))
 }
 
