@@ -32,14 +32,35 @@ pub fn nearest_line(tracks: [Track], spot: Spot) -> Size? {
 pub fn joined_line(tracks: [Track], taken: Size, stroke: Stroke) -> Size? {
   proved require taken < tracks.size
 
+  // A facing end is always joined, whatever else the stroke finishes on.
+  spec facing = facing_line(tracks, taken, stroke.finish())
+  claim if facing is not none { result == facing }
+  claim if facing is none {
+    match further_line(tracks, taken, stroke.finish()) {
+      some(place) if is_absorbed(tracks[place], tracks[taken], stroke) => result == place
+      else => result is none
+    }
+  }
+
   if facing_line(tracks, taken, stroke.finish()) is some(place) { return place }
   place = try further_line(tracks, taken, stroke.finish())
   if would_lose_rails(tracks[taken], tracks[place], stroke) { none } else { place }
 }
 
+// Whatever rails the other line has over 10 m behind the stroke are the taken line's too.
+spec fn is_absorbed(other: Track, taken: Track, stroke: Stroke) -> Bool {
+  if stroke.finish().column < taken.from {
+    taken.has_rails_of(other, stroke.rightmost() + 11, other.to())
+  } else {
+    taken.has_rails_of(other, other.from, stroke.leftmost() - 10)
+  }
+}
+
 // Behind the stroke, a join has the taken line's rails. The other line may have some there that
 // must stay, and they'd be lost unless they're the very same.
 fn would_lose_rails(taken: Track, other: Track, stroke: Stroke) -> Bool {
+  claim result == not is_absorbed(other, taken, stroke)
+
   (before, after) = anchors(stroke)
   is_leftward = stroke.finish().column < taken.from
   (from, to) = if is_leftward { (after, other.to()) } else { (other.from, before + 1) }
@@ -89,6 +110,26 @@ pub fn facing_line(tracks: [Track], taken: Size, spot: Spot) -> Size? {
 pub fn further_line(tracks: [Track], taken: Size, spot: Spot) -> Size? {
   proved require taken < tracks.size
 
+  claim match result {
+    some(place) => place < tracks.size
+      and reaches_further(tracks[place], tracks[taken], spot)
+      and any column in tracks[place].from..tracks[place].to() {
+        every rival, track in tracks {
+          not reaches_further(track, tracks[taken], spot) or every other in track.from..track.to() {
+            wins(squared(tracks[place], column, spot), place, squared(track, other, spot), rival)
+          }
+        }
+      }
+    none => every track in tracks {
+      not reaches_further(track, tracks[taken], spot)
+        or every column in track.from..track.to() { squared(track, column, spot) > 1000 * 1000 }
+    }
+  }
+
+  claim if result is some(place) {
+    tracks[place].from - 10 <= spot.column < tracks[place].to() + 10
+  }
+
   line = tracks[taken]
   if line.crosses(spot.column) { return none }
 
@@ -107,6 +148,12 @@ pub fn further_line(tracks: [Track], taken: Size, spot: Spot) -> Size? {
 spec fn wins(distance: Int, place: Int, rival_distance: Int, rival: Int) -> Bool {
   distance <= 1000 * 1000
     and (distance < rival_distance or (distance == rival_distance and place >= rival))
+}
+
+// The spot is past an end of the taken line, and so is some of the other.
+spec fn reaches_further(other: Track, taken: Track, spot: Spot) -> Bool {
+  (spot.column < taken.from and other.from < taken.from)
+    or (spot.column >= taken.to() and other.to() > taken.to())
 }
 
 // A stroke that goes left meets a line's right end.
@@ -152,6 +199,7 @@ spec fn is_nearest(found: Size?, distances: [Int?], count: Int) -> Bool {
 fn distance_to_rails(track: Track, spot: Spot) -> Int {
   claim any column in track.from..track.to() { result == squared(track, column, spot) }
   claim every column in track.from..track.to() { result <= squared(track, column, spot) }
+  claim if result <= 1000 * 1000 { track.from - 10 <= spot.column < track.to() + 10 }
 
   var least = distance_to_meter(track, track.from, spot)
   for column in track.from..track.to() {
