@@ -36,7 +36,8 @@ are listed at the foot of the page.
   other line beyond it, and grow if the stroke passes the other's far end.
 - **A join never costs rails that must stay.** If the other line runs back more than 10 m behind the
   stroke, other than along the taken line's very rails, a join would remove that part of it. So the
-  stroke joins nothing, and only lengthens its line. Starting further back joins them.
+  stroke joins nothing, and only lengthens its line. To join them, start further back, or cut that
+  part away first.
 - **Cut** removes the meters that the stroke crosses, at any height, and any piece that's left shorter
   than 10 m. A cut end is never carried on. The right piece of a split line takes the next number.
 - **Numbers** run from 1 with no gap, and the other lines keep their order. In every rule, the smaller
@@ -94,12 +95,14 @@ These are **proved** too.
   sample's, and no stroke turns your drawing back into a sample.
 - A river floods every meter that its stroke crosses, and dries none. The eraser takes just the tracks
   that it comes within 3 m of.
-- Alter and Cut take the line, and Alter joins the end, that "Altering and cutting" says. A stroke gets
-  just the first refusal that applies. Otherwise it's carried out, and the drawing is yours.
+- Alter and Cut take the line, and Alter joins the line, that "Altering and cutting" says. So a facing
+  end within 10 m always comes first, whatever else the stroke finishes on. A stroke gets just the first
+  refusal that applies. Otherwise it's carried out, and the drawing is yours.
 - Cut leaves just the pieces that it should, at their old heights. Alter leaves one line that covers the
-  stroke and both of a join's lines. An end moves only if the stroke went past it, and then to at most
-  10 m beyond the stroke. The lines are numbered as above, and the other lines, the ground and the
-  rivers stay as they were. So do all rails more than 10 m to the left or right of the stroke.
+  stroke and both of a join's lines. It ends where their outermost rails did, unless the stroke went
+  past that, and then at most 10 m beyond the stroke. The lines are numbered as above, and the other
+  lines, the ground and the rivers stay as they were. So do all rails more than 10 m to the left or
+  right of the stroke, though where a join's two lines had the very same rails, one set is left.
 - The engraver chooses iron for just those meters of a tunnel that are in a river's columns, and a
   collar for just those mouths whose portal would reach them. Otherwise it chooses stone and portals,
   or bare rock if the tunnel is under 4 m long. Drawing what it chose is only tested.
@@ -124,8 +127,9 @@ These are **only tested**.
 - The caption, the report and the print agree with the plan, and the page plans the scene it shows.
 - Ground and tracks follow the stroke, and a river is no wider than its stroke, or than 5 m for a dab.
 - Within 10 m of Alter's stroke, the proofs say only that a tram can climb the rails. That they follow
-  the stroke, ease into the old rails and are carried on to a hill or the edge is tested by examples. A
-  model that shares no code with the two tools checks the rest again, on 200 crowded plates.
+  the stroke, ease into the old rails, keep their slope in a line's last meters and are carried on to a
+  hill or the edge is tested by examples. A model that shares no code with the two tools checks the rest
+  again, on 200 crowded plates.
 - The highlight, the signboards and the page's fit on a phone. The boards are measured in 200 valleys,
   and with six lines in one corner.
 - An eraser that touches no track takes just the rivers that are engraved within 3 m of it.
@@ -187,6 +191,11 @@ The owner has settled these.
 - Alter gives way only to rails that must stay, and to its own steepness.
 - Altered rails go no higher or lower than the stroke and the old rails did. Where the stroke meets the
   old rails at an angle, the corner is rounded on both sides.
+- So a line's last meters level off where their old slope would overshoot. After a stroke that's too
+  steep, they go on toward the height of its end, as far as one in two allows.
+- If the nearest line can't be joined without losing rails that must stay, no other is joined instead.
+- Where the other line runs on a little behind the taken one, the joined line covers that too, at the
+  taken line's slope.
 - A stroke of Alter that's allowed makes a sample yours, even if it leaves the rails where they were.
 - The highlight follows the line as it's changed, so it covers both pieces of a split, and all of a join.
 - A signboard stands on a post over the middle of its line. It moves along, or hangs below, to keep off
