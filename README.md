@@ -75,45 +75,56 @@ plan, with no panic or endless loop, and that the plan keeps these rules.
   Where a track ends in a span, it has a pier if one can stand there. If not, it has a balloon, except
   at the edge of the plate. There are no other piers or balloons.
 - **Stone or iron.** A bay is stone just when it's at most 25 m wide, has a pier or the land at each
-  end, and has room for an arch to rise a quarter of its opening. Otherwise it's an iron girder, and
-  no row of arches could take its place, even with a pier for every 3 m.
+  end, and has room above any water or lower tram for an arch to rise a quarter of its opening.
+  Otherwise it's an iron girder, and no row of arches could take its place, even with a pier for every
+  3 m.
 - **Cost.** No other set of piers is cheaper. A pier costs 36, and 4 for each meter of its height. A
   bay costs the square of its width in meters, and iron adds 3,000, and 200 a meter.
 - **Arches.** Each has an odd number of stones, and rises by a quarter to a half of its opening. The
   opening is narrower than its bay, and at least 1.9 m under the rails. Every arch, in any tier,
   springs at least 90 cm above the water and above a lower tram's headroom.
-- **Tiers.** A stone bay has a second tier once there's 47 m under its top arch that's clear of
-  ground, water and trams, and another for each 20 m after that. The second is 15 to 35 m under the
-  top one, the rest are 20 m apart, and all of these are above the ground.
+- **Tiers.** A stone bay has a second tier if the 47 m under its top arch are clear of ground, water
+  and trams, and another for each 20 m after that. It may gain them sooner. The second is 15 to 35 m
+  under the top one, the rest are 20 m apart, and all of these are above the ground.
 
 These are **proved** too.
 
-- Every track in a scene is at least 10 m long, and no steeper than one in two.
-- A stroke of ground or river is never refused, and a track only if it's too short or would be a
-  seventh. A refused stroke changes nothing. Ground, River and Track each leave alone what the other
-  two drew, and the eraser leaves the ground. A new track keeps the earlier ones, unless they're a
-  sample's, and no stroke turns your drawing back into a sample.
-- A river floods every meter that its stroke crosses, and dries none. The eraser takes just the tracks
-  that it comes within 3 m of.
-- Alter and Cut take the line, and Alter joins the line, that "Altering and cutting" says. So a facing
-  end within 10 m always comes first, whatever else the stroke finishes on. A stroke gets just the first
-  refusal that applies. Otherwise it's carried out, and the drawing is yours.
-- Cut leaves just the pieces that it should, at their old heights. Alter leaves one line that covers the
-  stroke and both of a join's lines. It ends where their outermost rails did, unless the stroke went
-  past that, and then at most 10 m beyond the stroke. The lines are numbered as above, and the other
-  lines, the ground and the rivers stay as they were. So do all rails more than 10 m to the left or
-  right of the stroke, though where a join's two lines had the very same rails, one set is left.
-- The engraver chooses iron for just those meters of a tunnel that are in a river's columns, and a
-  collar for just those mouths whose portal would reach them. Otherwise it chooses stone and portals,
-  or bare rock if the tunnel is under 4 m long. Drawing what it chose is only tested.
-- The engraver cuts just the planned number of stones for an arch's ring.
+- **Tracks.** Every one is at least 10 m long, and no steeper than one in two.
+- **Refusals.** Ground and River are never refused, and Track only if the line would be too short or a
+  seventh. Alter and Cut give the first refusal that applies under "Altering and cutting", and
+  otherwise go ahead. A refused stroke changes nothing.
+- **Your work stays.** Ground, River and Track each leave alone what the other two drew. A new track
+  keeps the earlier ones, unless they're a sample's. Track, Alter and Cut make the drawing yours, and
+  no stroke turns it back into a sample.
+- **River** floods every meter that its stroke crosses, and dries none.
+- **Rub out** leaves the ground, and takes just the tracks that it touches. It reaches 3 m above and
+  below the rails, and 3 m past each end.
+- **Which line.** Alter and Cut take the nearest line, and Alter chooses the line to join, just as
+  "Altering and cutting" says.
+- **Cut** leaves each side of the cut that's at least 10 m long, at its old height, and nothing else of
+  that line.
+- **Alter** leaves one unbroken line, which covers the stroke, the taken line and any that it joins. An
+  end grows only if the stroke went past it, and then to at most 10 m beyond the stroke.
+- **What Alter and Cut leave alone.** The ground, the rivers and the other lines stay as they were, and
+  the lines are numbered as above. Rails more than 10 m to the left or right of the stroke stay too.
+  Where two joined lines had the very same rails, one set is left.
+- **Tunnels** are iron in a river's columns, and stone elsewhere, or bare rock if they're under 4 m
+  long. A mouth gets an iron collar if a portal would reach a river's columns. Otherwise it gets a
+  portal, unless the tunnel is under 4 m long.
+- **An arch's ring** is divided into just the planned number of stones.
 
 ### Where the proofs stop
 
-They end at the plan, where a pier is a position and an arch is four numbers, and at the choice of what
-a tunnel is made of. They don't say that the prices make a handsome bridge. Only piers, arches and
-embankments are kept out of a lower tram's way. "The land" at the end of a bay is any embankment or
-tunnel, so a girder may end at a tube in midstream. "Limits" below says what else that allows.
+They begin with a stroke that's already been recorded. Turning a drag or the keys into that stroke is
+only tested, and REVIEWS.md has two bugs there. On a page that's scrolled down, the plate can jump under
+the brush, so that a track goes astray or Rub out takes a line that wasn't aimed at. And a stroke that
+runs off the side of the plate is bent near that edge.
+
+They end before anything is drawn: at the plan, where a pier is a position and an arch is four numbers,
+and at the choice of a tunnel's materials and a ring's stones. They don't say that the prices make a
+handsome bridge. Only piers, arches and embankments are kept out of a lower tram's way. "The land" at
+the end of a bay is any embankment or tunnel, so a girder may end at a tube in midstream. "Limits" below
+says what else that allows.
 
 These are **only tested**.
 
