@@ -53,9 +53,9 @@ and Rub out takes a line that was never aimed at.**
 
 - **Looking at an earlier drawing can lose another for good.** Make six drawings, A to F, each on a new
   plate, so that F is on the plate and the other five are listed. Open "5 drawings ago", which is A, and
-  go back by "Your last drawing". B is now gone, with no warning, and Undo can't reach it. F is both on
-  the plate and in the list. That fits "the last five that another plate replaced", but nothing new was
-  drawn. Should the drawing on the plate use up one of the five places?
+  go back by "Your last drawing". B has left the list, with no warning, and after a reload it's gone. F
+  is both on the plate and in the list. That fits "the last five that another plate replaced", but
+  nothing new was drawn. Should the drawing on the plate use up one of the five places?
 - **Lines that overlap may not join, and nothing says why.** This is README.md's "A join never costs
   rails that must stay", which departs from the ticket. Draw tracks from (0, 60) to (130, 60) and from
   (100, 61) to (239, 61), and Alter from (120, 60) to (180, 61). The stroke finishes on line 2, but
