@@ -62,3 +62,66 @@ and Rub out takes a line that was never aimed at.**
   leaves two lines and a girder, much as the ticket complained. A near miss leads there too: after
   case 2's stroke to (180, 71), a second try from (170, 70) to (200, 60) leaves two lines, two girders
   and a balloon. Should these join, or be explained?
+
+## 2027-01-08, of ef4dc65
+
+This looked where the review above didn't. The code is the same, so that review's bugs are still open.
+Two more were found, each a relative of one of those. No proved rule was seen to fail.
+
+### What was tried
+
+The built page was driven in Chromium, by mouse, touch and keys.
+
+- Strokes in tall windows, strokes that leave a magnified plate, pinches, a second mouse button, and a
+  phone on its side.
+- Shortcuts in an open menu, in capitals, on a Russian layout and after Undo is disabled. Zooming and
+  Undo during a ride, sorting the report, forced colors, and the print opened as a file.
+- Storage that's blocked or has no room for the earlier drawings, a damaged list of them, Back after
+  another tab's change, and another tab's new plate during a stroke.
+- Six lines through 30 peaks, with 126 tunnels. A new track took 0.3 s at most, and memory stayed level
+  in half a minute's ride.
+- In throwaway tests, 27,818 strokes of Alter each gave just the mirror image on a mirrored plate, and
+  29,877 that lengthened a line were followed to within 2.2 m. 1,500 plates, of 25 strokes with any of
+  the six brushes, were printed and given signboards with no panic.
+
+### Bugs
+
+**1. Rub out goes on working outside the frame, and takes lines that it never touched on the screen.**
+
+- *Input.* At 1,400 by 900, on a blank plate, draw tracks from (0, 60) to (40, 60) and from (70, 60) to
+  (170, 60). Press Zoom in once, which shows from 60 to 180 m, so line 1 is out of sight. With Rub out,
+  drag left from (100, 60), and let go 155 pixels past the frame, over the tools.
+- *Right answer.* Only line 2 goes, as it does if the brush is lifted just inside the frame. README.md
+  says that Rub out takes just the tracks that it touches, and line 1 was never on the screen.
+- *What it did.* Both went, with no message. Undo brings them back, until a reload.
+- *Not magnified.* Draw tracks from (0, 30) to (100, 30) and from (0, 90) to (100, 90). Drag Rub out from
+  (50, 30) off the plate to (-10, 30), and on up over the tools to (-30, 95). Both went, though the
+  pointer never came within 25 m of line 2. So the earlier bug 2 can lose a line, as well as bend one.
+
+**2. In a tall window that isn't scrolled, the plate changes size during a stroke, so a level drag isn't
+level.**
+
+- *Input.* Open the page for the first time at 960 by 1,100, with scrollbars that take up room. With
+  Track, put the mouse on (15, 30), and take two seconds to drag it level across the screen to (225, 30).
+- *Right answer.* A level track of 211 m at 30 m, which the same drag gives at 960 by 950. README.md says
+  that tracks follow the stroke.
+- *What it did.* A scrollbar appeared while the button was down, and the plate shrank from 686 to 671
+  pixels. The track sinks to 27.65 m, and is 225 m long, running on to the plate's edge.
+- *Elsewhere.* On "Through the peaks", the same drag at 25 m gets a hump of 2.4 m at 960 by 1,080, and
+  one of 1.6 m at 1,280 by 1,240. Unlike in the earlier bug 1, the page never scrolls.
+
+### For the owner to decide
+
+- **A pinch draws, unless Look is in hand.** On a phone, pinching the first screen doesn't zoom, and
+  replaced the sample's line with a track of 41 m. With Cut, it took 41 m out of the line. A second
+  finger is ignored on purpose. Should one that lands at once drop the stroke?
+- **Ground that's drawn in a river shows nothing, and says nothing.** On "The estuary", draw Ground from
+  (106, 19) by (119, 70) to (132, 19), as an island for a pier. No island appears, and the girder stays.
+  But a hill of 67 m is saved, and when the river is rubbed out, the line tunnels through it. Should
+  that stroke be explained?
+- **Space draws after a stroke by the mouse.** Draw Ground by mouse, and press Space twice to scroll to
+  the report. The page stays put, and a spire 100 m high is built at 20 m, where the keyboard's brush
+  waits. Should Space scroll until that brush has been shown?
+- **One bad entry hides all the earlier drawings, with no notice.** With two listed, one rail of one was
+  made too steep by hand. Both left the menu, and the next new plate set the list aside. No brush was
+  seen to make such a save. Should this get a notice, as an unreadable drawing does?
