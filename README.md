@@ -19,6 +19,13 @@ print** downloads the picture as an SVG file. Each change can be undone, and the
 the browser. So are the last five that another plate replaced, which **New plate** lists too. The keys
 are listed at the foot of the page.
 
+## Drawing
+
+- **The plate keeps its place and size** while a brush is down, in any window, however far it's
+  scrolled. The works, the caption and the report follow the brush, but the page keeps its height, and
+  nothing scrolls or zooms it. Only the keyboard's brush moves a magnified view, to stay in sight. If
+  the window itself changes and moves the plate, a drag is dropped.
+
 ## Altering and cutting
 
 - **Taking a line.** Both tools take the line whose rails are nearest, in a straight line, to where the

@@ -14,7 +14,7 @@
 }
 
 /* The page is paper by night too, so Stet's parts are given its colors. */
-.studio.light {
+main.light {
   --background: #f3ead5;
   --foreground: #2e261e;
   --card: #faf4e4;
@@ -27,6 +27,9 @@
 }
 
 html, body { background: var(--paper); color: var(--ink) }
+
+/* While a brush is down, the page has a fixed height, and doesn't scroll to follow what changes. */
+.held { overflow: clip; overflow-anchor: none }
 
 /* The plate is as large as it can be while it and its caption fit the window. */
 .studio {

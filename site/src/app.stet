@@ -1,5 +1,6 @@
 import widgets/shortcuts
 import widgets/toasts
+import ./easel
 import ./keys
 import ./report { Report }
 import ./rules/figures
@@ -11,19 +12,23 @@ view Page() {
   var listener = shortcuts.Listener()
 
   <main
-    class="studio light"
+    class="light"
+    class.held={easel.held_height is not none}
+    style.height={if easel.held_height is some(pixels) { "{pixels}px" } else { none }}
     on.keydown={if @listener.press(event, keys.commands) is some(shortcut) { keys.run(shortcut) }}
   >
-    <header>
-      <h1>"Viaducts " <small>"above the"</small> " Clouds"</h1>
-      <Tools/>
-    </header>
-    <figure>
-      <div class="frame"><Spyglass/></div>
-      <figcaption>{figures.caption(studio.plan)}</figcaption>
-    </figure>
-    <Actions/>
-    <Report/>
+    <div class="studio">
+      <header>
+        <h1>"Viaducts " <small>"above the"</small> " Clouds"</h1>
+        <Tools/>
+      </header>
+      <figure>
+        <div class="frame"><Spyglass/></div>
+        <figcaption>{figures.caption(studio.plan)}</figcaption>
+      </figure>
+      <Actions/>
+      <Report/>
+    </div>
     <toasts.ToastList/>
   </main>
 }

@@ -115,3 +115,14 @@ test "nothing else that a hand does moves the plate, until the brush is lifted" 
   tab.click("Zoom in")
   expect layout(tab).1.y > before.1.y and layout(tab).0.width > before.0.width
 }
+
+test "a drag is dropped if a change of window moves the plate, and not otherwise" {
+  set_time_limit(120s)
+  tab = open_window(390, 800)
+  start_drawing(tab, "Track", [(100, 60), (130, 60)])
+  tab.resize(390, 740)
+  expect tab.count(css(".pencil")) == 1
+  tab.resize(740, 390)
+  tab.pointer_up()
+  expect tab.count(css(".pencil")) == 0 and tab.is_disabled("Undo")
+}

@@ -56,12 +56,18 @@ fn on_screen(tab: BrowserTab, plate: BoundingBox, x: F64, y: F64) -> (F64, F64) 
 
 // Takes two seconds to drag straight across the screen, wherever the plate goes meanwhile. Returns
 // whether the plate kept its place and size.
-pub fn drag_slowly(tab: BrowserTab, from: (Int, Int), to: (Int, Int), is_finger: Bool = false) -> Bool {
+pub fn drag_slowly(
+  tab: BrowserTab,
+  from: (Int, Int),
+  to: (Int, Int),
+  is_finger: Bool = false,
+) -> Bool {
   plate = tab.bounding_box(surface())
   var is_still = true
   for step in 0..=8 {
     share = F64(step) / 8.0
-    (along, up) = (F64(from.0) + F64(to.0 - from.0) * share, F64(from.1) + F64(to.1 - from.1) * share)
+    (along, up) =
+      (F64(from.0) + F64(to.0 - from.0) * share, F64(from.1) + F64(to.1 - from.1) * share)
     (x, y) = on_screen(tab, plate, along, up)
     match (is_finger, step) {
       (true, 0) => tab.finger_down(css("html"), x, y)

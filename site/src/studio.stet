@@ -12,6 +12,9 @@ import ./rules/track { Track }
 
 const portfolio_size = 5
 
+// No real pointer has this id.
+pub const keyboard = -2
+
 // `pointer` says whose stroke it is, so that a second finger can't bend it or end it.
 pub data Gesture { pointer: Int, brush: Brush, stroke: Stroke }
 
@@ -19,6 +22,7 @@ pub data Gesture { pointer: Int, brush: Brush, stroke: Stroke }
 pub var brush: Brush? = Brush.track
 pub var gesture: Gesture? = none
 pub var is_riding = false
+pub live is_dragging = @gesture is some(held) and held.pointer != keyboard
 
 var engraved_gesture: Gesture? = none
 var history = History<Scene>.new(max_steps: 200)

@@ -2,14 +2,11 @@
 import ./engraving/pen { view_box }
 import ./rules/grid { Spot, columns, meter, nearest_column, sky_height }
 import ./rules/track { Track }
-import ./studio
+import ./studio { keyboard }
 
 // The brush keeps this far from the top and the bottom, so that a tram stays in the picture.
 const top_margin = 7 * meter
 const bottom_margin = 2 * meter
-
-// No real pointer has this id.
-const keyboard = -2
 
 // `on.aim` tells where the keyboard's brush is, whenever that needs to be seen.
 pub view Surface(on.aim: Spot) {
