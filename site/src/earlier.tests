@@ -1,6 +1,11 @@
 // The list of earlier drawings.
+import json
+import random
 import test_tabs { BrowserTab, css }
-import ./hand { draw, open_plate, open_window, saved_lines }
+import ./hand { draw, open_plate, open_window, saved_lines, saved_scene, surface }
+import ./rules/presets { Preset }
+import ./rules/scene { Scene }
+import ./rules/sketches { level_lines }
 
 with test_tabs
 
@@ -54,4 +59,109 @@ test "a look at the oldest of five drawings loses none, whichever way you go bac
   if each(false, true) { tab.click("Undo") } else { open_plate(tab, "Your last drawing") }
   tab.reload()
   expect on_the_plate(tab) == "F" and tour(tab) == "AEDCB"
+}
+
+// The drawings that the menu offers, none of which may be on the plate.
+fn offered(tab: BrowserTab) -> List<Scene> {
+  stored = json.try_decode<List<Scene>>(tab.stored(:local, "portfolio") else "")
+    else panic("a list is saved")
+  (plate, count) = (saved_scene(tab), count_listed(tab))
+  others = stored.filter(drawing => drawing != plate)
+  expect count == min(5, others.size)
+  others[..count]
+}
+
+// All that a reload would leave within reach.
+fn within_reach(tab: BrowserTab) -> List<Scene> {
+  plate = saved_scene(tab)
+  if plate == Preset.blank.scene() { offered(tab) } else { offered(tab) + [plate] }
+}
+
+// It starts from a save of this many earlier drawings, and one more that's on the plate.
+fn with_drawings(count: Size) -> BrowserTab {
+  tab = open_window(1400, 900)
+  drawings = List.filled_by(count + 1, at => level_lines([(140, 160, 20 + 10 * at)]))
+  tab.store(:local, "scene", json.encode(drawings[0]))
+  tab.store(:local, "portfolio", json.encode(drawings[1..].map(drawing => drawing)))
+  tab.reload()
+  tab.set_frame_rate(1)
+  tab
+}
+
+type Step = look | change | blank | undo | redo | reload
+
+// Returns whether the step opened a listed drawing, or undid or redid that. `done` and `undone`
+// have the same answer for each step that Undo and Redo could take.
+fn take_step(
+  tab: BrowserTab,
+  step: Step,
+  place: Int,
+  edit done: List<Bool>,
+  edit undone: List<Bool>,
+) -> Bool {
+  before = saved_scene(tab)
+  match step {
+    :look => {
+      drawings = offered(tab)
+      open_plate(tab, title(place % drawings.size))
+      expect saved_scene(tab) == drawings[place % drawings.size]
+    }
+    :change => {
+      tab.click("River")
+      for key in ["right", "space", "space"] { tab.press_in(surface(), key) }
+    }
+    :blank => open_plate(tab, "A blank plate")
+    :undo => {
+      was_look = done.pop() else return false
+      tab.click("Undo")
+      undone.push(was_look)
+      return was_look
+    }
+    :redo => {
+      was_look = undone.pop() else return false
+      tab.click("Redo")
+      done.push(was_look)
+      return was_look
+    }
+    :reload => {
+      tab.reload()
+      done.clear()
+      undone.clear()
+      return true
+    }
+  }
+
+  if saved_scene(tab) != before {
+    done.push(step == :look)
+    undone.clear()
+  }
+
+  step == :look
+}
+
+test "no look loses a drawing, and nor does undoing or redoing one, whatever came before" {
+  set_time_limit(240s)
+  count = each(2, 4, 5)
+  tab = with_drawings(count)
+  var rng = random.new(u64(count)), done = List<Bool>(), undone = List<Bool>()
+
+  // The first steps change a drawing that was opened, so that it drops off the list, and undo it
+  // all.
+  var steps: List<Step> = [:look, :change, :look, :undo, :undo, :undo, :redo, :redo, :redo]
+  kinds: List<Step> = [
+    :look, :look, :look, :undo, :undo, :undo, :redo, :redo, :change, :blank, :reload,
+  ]
+  for _ in 0..25 { steps.push(kinds[rng.below(kinds.size)]) }
+  for at, step in steps {
+    before = within_reach(tab)
+    was_look =
+      take_step(tab, step, if at == 0 { count - 1 } else { rng.below(5) }, edit done, edit undone)
+    after = within_reach(tab)
+
+    // A blank plate may push the oldest off, even when it's Undo that brings that back.
+    is_blank = saved_scene(tab) == Preset.blank.scene()
+    if was_look and not (is_blank and before.size == 6) {
+      expect before.all(drawing => after.has(drawing))
+    }
+  }
 }
