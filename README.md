@@ -19,6 +19,12 @@ print** downloads the picture as an SVG file. Each change can be undone, and the
 the browser. So are the last five that another plate replaced, which **New plate** lists too. The keys
 are listed at the foot of the page.
 
+Opening an earlier drawing, or undoing or redoing that, loses none of them, even across a reload. The
+one on the plate isn't listed, and takes none of the five places. The one that left it last is listed
+first. A sample or a blank plate may push the oldest off. So may a change to an earlier drawing, since
+the original is then listed again. If the browser has room to save an earlier drawing on the plate, but
+none to keep the one that's there, the page says so and leaves that one.
+
 ## Drawing
 
 - **The plate keeps its place and size** while a brush is down, in any window, however far it's

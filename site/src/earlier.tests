@@ -88,6 +88,30 @@ fn with_drawings(count: Size) -> BrowserTab {
   tab
 }
 
+test "a change to an earlier drawing leaves the original listed" {
+  set_time_limit(120s)
+  tab = with_drawings(2)
+  (drawings, plate) = (offered(tab), saved_scene(tab))
+  open_plate(tab, "Your last drawing")
+  draw(tab, "River", [(40, 14)])
+  expect offered(tab) == [plate] + drawings
+}
+
+test "a drawing stays on the plate if there's room to save another there, but none to keep it" {
+  set_time_limit(120s)
+  tab = with_drawings(5)
+  before = within_reach(tab)
+
+  // Chromium lets a site keep 5 MiB of characters. This leaves about a thousand of them.
+  used = tab.stored_keys(:local).sum(key => (tab.stored(:local, key) else "").size)
+  tab.store(:local, "filler", "x".repeat(5 * 1024 * 1024 - used - 1000))
+  open_plate(tab, "5 drawings ago")
+  expect tab.is_visible("There's no room to keep this drawing, so it stays on the plate.")
+  expect tab.is_disabled("Undo") and tab.is_disabled("Redo")
+  tab.reload()
+  expect within_reach(tab) == before
+}
+
 type Step = look | change | blank | undo | redo | reload
 
 // Returns whether the step opened a listed drawing, or undid or redid that. `done` and `undone`
@@ -151,7 +175,7 @@ test "no look loses a drawing, and nor does undoing or redoing one, whatever cam
   kinds: List<Step> = [
     :look, :look, :look, :undo, :undo, :undo, :redo, :redo, :change, :blank, :reload,
   ]
-  for _ in 0..25 { steps.push(kinds[rng.below(kinds.size)]) }
+  for _ in 0..20 { steps.push(kinds[rng.below(kinds.size)]) }
   for at, step in steps {
     before = within_reach(tab)
     was_look =

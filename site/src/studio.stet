@@ -4,19 +4,21 @@ import extra/undo { History }
 import widgets/toasts
 import ./traffic
 import ./rules/grid { Spot }
+import ./rules/portfolio { listed, shelved }
 import ./rules/presets { Preset }
 import ./rules/scene { Brush, Refusal, Scene }
 import ./rules/stroke { Stroke }
 import ./rules/taking { joined_line, nearest_line }
 import ./rules/track { Track }
 
-const portfolio_size = 5
-
 // No real pointer has this id.
 pub const keyboard = -2
 
 // `pointer` says whose stroke it is, so that a second finger can't bend it or end it.
 pub data Gesture { pointer: Int, brush: Brush, stroke: Stroke }
+
+// A step of Undo. Each plate that's opened gets a new number, and a stroke leaves that as it is.
+data Version { scene: Scene, plate_number: Int }
 
 // With no brush, dragging moves the view.
 pub var brush: Brush? = Brush.track
@@ -25,7 +27,8 @@ pub var is_riding = false
 pub live is_dragging = @gesture is some(held) and held.pointer != keyboard
 
 var engraved_gesture: Gesture? = none
-var history = History<Scene>.new(max_steps: 200)
+var plate_number = 0
+var history = History<Version>.new(max_steps: 200)
 
 // After a change in another tab, Undo here would wipe out that tab's work. A tab that has been
 // frozen may not have heard of such a change, so each step reads this again before it saves.
@@ -41,8 +44,8 @@ task own_up_to_a_lost_drawing {
 }
 
 // The drawings that other plates have replaced, newest first. Unlike Undo, these outlast a reload.
-live portfolio = storage.slot("portfolio", List<Scene>())
-pub live earlier_drawings = @portfolio.value
+live kept = storage.slot("portfolio", List<Scene>())
+pub live earlier_drawings = listed(@kept.value, @finished)
 
 pub live can_undo = @history.can_undo()
 pub live can_redo = @history.can_redo()
@@ -125,7 +128,7 @@ pub fn finish_stroke(pointer: Int) {
     return
   }
 
-  change_to(painted)
+  change_to(Version { scene: painted, plate_number: @plate_number })
   if held.brush is :track | :alter | :cut { traffic.restart() }
 }
 
@@ -141,44 +144,62 @@ pub fn open(preset: Preset) {
 
 pub fn reopen(drawing: Scene) {
   pick_up(:track)
+  @saved.read_again()
+  (before, steps) = (current(), copy @history)
   change_plate(drawing)
+
+  // With room to save the plate but not the list, a reload would lose the drawing that gave way.
+  if @kept.has_failed and not @saved.has_failed and is_drawing(before.scene) {
+    put_up(before)
+    @history = steps
+    toasts.show("There's no room to keep this drawing, so it stays on the plate.")
+  }
 }
 
 fn change_plate(next: Scene) {
   @saved.read_again()
-  replaced = copy @finished
-  if Preset.all.all(preset => preset.scene() != replaced) {
-    @portfolio.change(drawings => {
-      drawings.retain(drawing => drawing != replaced)
-      drawings.insert(0, replaced)
-      drawings.truncate(portfolio_size)
-    })
-  }
-
-  change_to(next)
+  change_to(Version { scene: next, plate_number: @plate_number + 1 })
   traffic.restart()
 }
 
 // In the middle of a stroke, this takes back only that stroke.
 pub fn go_back() {
   @saved.read_again()
-  var earlier = copy @finished
-  if @gesture is none and @history.undo(edit earlier) { @saved.set(earlier) }
+  var earlier = current()
+  if @gesture is none and @history.undo(edit earlier) { put_up(earlier) }
   abandon_stroke()
 }
 
 pub fn go_forward() {
   @saved.read_again()
-  var later = copy @finished
-  if @history.redo(edit later) { @saved.set(later) }
+  var later = current()
+  if @history.redo(edit later) { put_up(later) }
   abandon_stroke()
 }
 
-fn change_to(next: Scene) {
-  if next == @finished { return }
-  @history.record(@finished)
-  @saved.set(next)
+fn change_to(next: Version) {
+  if next.scene == @finished { return }
+  @history.record(current())
+  put_up(next)
 }
+
+fn current() -> Version { Version { scene: @finished, plate_number: @plate_number } }
+
+// No drawing gives way to another plate without being kept, even by Undo or Redo.
+fn put_up(next: Version) {
+  if next.plate_number != @plate_number {
+    replaced = copy @finished
+    is_drawn = is_drawing(replaced)
+    if is_drawn or is_drawing(next.scene) {
+      @kept.change(drawings => drawings = shelved(drawings, replaced, is_drawn, next.scene))
+    }
+  }
+
+  @plate_number = next.plate_number
+  @saved.set(next.scene)
+}
+
+fn is_drawing(scene: Scene) -> Bool { Preset.all.all(preset => preset.scene() != scene) }
 
 table explanation(refusal: Refusal) -> Str {
   :too_short        => "That's too short for a tram. Drag sideways to lay a track."

@@ -63,12 +63,12 @@ test "the five latest drawings are offered, and looking at one loses neither it 
   expect tab.stored(:local, "scene") == drawings[5]
   tab.click("Undo")
   tab.reload()
-  open_plate(tab, "2 drawings ago")
+  open_plate(tab, "Your last drawing")
   expect tab.stored(:local, "scene") == drawings[5]
   open_plate(tab, "Your last drawing")
   expect tab.stored(:local, "scene") == drawings[6]
   open_plate(tab, "5 drawings ago")
-  expect tab.stored(:local, "scene") == drawings[2]
+  expect tab.stored(:local, "scene") == drawings[1]
   tab.click("New plate")
   expect tab.is_visible("5 drawings ago") and not tab.is_visible("6 drawings ago")
 }
