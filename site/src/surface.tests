@@ -1,6 +1,8 @@
 // What the pointer draws when it leaves the frame.
-import test_tabs { BrowserTab }
-import ./hand { draw, open_plate, open_window, saved_lines }
+import random
+import test_tabs { BrowserTab, css }
+import ./hand { draw, open_plate, open_window, saved_lines, start_drawing }
+import ./readback { number }
 
 with test_tabs
 
@@ -37,4 +39,87 @@ test "Rub out reaches only 3 m from a pointer at the very top of the plate" {
   expect saved_lines(tab) == [(40, 60, 127, 127)]
   draw(tab, "Rub out", [(50, 129)])
   expect saved_lines(tab).is_empty()
+}
+
+// In meters, from the bottom left of the plate.
+type Point = (F64, F64)
+
+// What the frame shows of the plate.
+data Bounds { left: F64, right: F64, bottom: F64, top: F64 }
+
+// Each press of Zoom in halves what's shown, about the middle. The window leaves room on each side.
+fn zoom_in(tab: BrowserTab, presses: Int) -> Bounds {
+  tab.resize(2000, 700)
+  for _ in 0..presses { tab.click("Zoom in") }
+  (across, up) = (120.0 / F64(2.pow(presses)), 67.5 / F64(2.pow(presses)))
+  Bounds { left: 120.0 - across, right: 120.0 + across, bottom: 67.5 - up, top: 67.5 + up }
+}
+
+// It starts in the frame, and each of its moves may end beyond any side. The window has only a
+// little room above the frame, and the pointer has to stay in the window.
+fn wandering(edit rng: random.Rng, shown: Bounds) -> List<(Int, Int)> {
+  var path = List<(Int, Int)>()
+  for spread in [0.9, 1.5, 1.5, 1.5, 1.5, 1.5] {
+    x = 120.0 + (rng.float() - 0.5) * spread * (shown.right - shown.left)
+    y = 67.5 + (rng.float() - 0.5) * spread * (shown.top - shown.bottom)
+    highest = shown.top + 0.05 * (shown.top - shown.bottom)
+    path.push((x.to_int_clamped(), min(y, highest).to_int_clamped()))
+  }
+
+  path
+}
+
+// Points along the pointer's way, under a meter apart.
+fn passed(path: [(Int, Int)]) -> List<Point> {
+  var points = List<Point>()
+  for at in 1..path.size {
+    ((x1, y1), (x2, y2)) = (path[at - 1], path[at])
+    steps = 2 * ((x2 - x1).abs() + (y2 - y1).abs()) + 1
+    for step in 0..=steps {
+      share = F64(step) / F64(steps)
+      points.push((F64(x1) + 0.5 + F64(x2 - x1) * share, F64(y1) + F64(y2 - y1) * share))
+    }
+  }
+
+  points
+}
+
+// Drags along the path, and gives the stroke that the pencil shows. Nothing is changed.
+fn penciled(tab: BrowserTab, tool: Str, path: [(Int, Int)]) -> List<Point> {
+  start_drawing(tab, tool, path)
+  var points = List<Point>()
+  for piece in 1..=tab.count(css(".pencil")) {
+    text =
+      tab.attribute(css(":nth-child({piece} of .pencil)"), "points") else panic("it has points")
+    numbers = text.split(' ').list().map(word => number(word) / 100.0)
+    points += numbers.chunks(2).map(pair => (pair[0], 135.0 - pair[1]))
+  }
+
+  tab.press("escape")
+  tab.pointer_up()
+  points
+}
+
+// The points that have none of the others near. A stroke goes by whole columns, and so may be a
+// meter and a half to one side.
+fn strays(points: [Point], others: [Point]) -> List<Point> {
+  points.filter(
+    ((x, y)) => not others.any(other => other.0.is_near(x, 1.5) and other.1.is_near(y, 1.0))
+  )
+}
+
+test "Rub out's stroke is just the part of the pointer's path that's inside the frame" {
+  set_time_limit(240s)
+  tab = plate_with([])
+  presses = each(0, 1, 2)
+  shown = zoom_in(tab, presses)
+  var rng = random.new(u64(presses))
+  for _ in 0..12 {
+    path = wandering(edit rng, shown)
+    inside = passed(path)
+      .filter(((x, y)) => shown.left <= x <= shown.right and shown.bottom <= y <= shown.top)
+    stroke = penciled(tab, "Rub out", path)
+    expect strays(stroke, inside).first() is none
+    expect strays(inside, stroke).first() is none
+  }
 }
