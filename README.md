@@ -31,6 +31,8 @@ none to keep the one that's there, the page says so and leaves that one.
   scrolled. The works, the caption and the report follow the brush, but the page keeps its height, and
   nothing scrolls or zooms it. Only the keyboard's brush moves a magnified view, to stay in sight. If
   the window itself changes and moves the plate, a drag is dropped.
+- **Rub out** works only along the pointer's path inside the frame, right up to its edges. If the
+  pointer leaves and comes back elsewhere, nothing between those two places is touched.
 
 ## Altering and cutting
 

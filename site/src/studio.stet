@@ -3,6 +3,7 @@ import storage
 import extra/undo { History }
 import widgets/toasts
 import ./traffic
+import ./rules/frame { Frame, Position }
 import ./rules/grid { Spot }
 import ./rules/portfolio { listed, shelved }
 import ./rules/presets { Preset }
@@ -114,6 +115,11 @@ pub fn begin_stroke(pointer: Int, spot: Spot) {
 pub fn extend_stroke(pointer: Int, spot: Spot) {
   if @gesture?.pointer != pointer { return }
   if edit @gesture is some(held) { held.stroke.extend_to(spot) }
+}
+
+pub fn drag_stroke(pointer: Int, frame: Frame, from: Position, to: Position) {
+  if @gesture?.pointer != pointer { return }
+  if edit @gesture is some(held) { frame.trace(edit held.stroke, held.brush, from, to) }
 }
 
 pub fn finish_stroke(pointer: Int) {

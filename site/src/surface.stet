@@ -1,12 +1,17 @@
 // The clear sheet on top of the plate, which turns a pointer or the keyboard into strokes.
+import browser
+import page { Rect }
 import ./engraving/pen { view_box }
-import ./rules/grid { Spot, columns, meter, nearest_column, sky_height }
+import ./rules/frame { Frame, Position, drawable_height }
+import ./rules/grid { Spot, columns, meter, nearest_column, nearest_height, sky_height }
 import ./rules/track { Track }
 import ./studio { keyboard }
 
-// The brush keeps this far from the top and the bottom, so that a tram stays in the picture.
-const top_margin = 7 * meter
-const bottom_margin = 2 * meter
+// Where the pointer that's drawing last was. The plate can't move meanwhile, so its box in the
+// window and its frame are measured just once.
+data Drag { plate: Rect, frame: Frame, last: Position }
+
+var drag: Drag? = none
 
 // `on.aim` tells where the keyboard's brush is, whenever that needs to be seen.
 pub view Surface(on.aim: Spot) {
@@ -40,7 +45,7 @@ pub view Surface(on.aim: Spot) {
     aria-label="The plate. The arrow keys move the brush, finely with Shift, and Space lowers or lifts it."
     tabindex="0"
     on.pointerdown={press(event)}
-    on.pointermove={studio.extend_stroke(event.id, spot_under(event))}
+    on.pointermove={follow(event)}
     on.pointerup={studio.finish_stroke(event.id)}
     on.pointercancel={lose(event.id)}
     on.keydown={steer(event)}
@@ -49,7 +54,9 @@ pub view Surface(on.aim: Spot) {
   >
     for i, track in studio.tracks_in_hand key i { <Highlight track={track}/> }
     if studio.gesture is some(gesture) {
-      <polyline class="pencil" points={gesture.stroke.spots.map(coordinates).join(" ")}/>
+      for i, piece in gesture.stroke.pieces() key i {
+        <polyline class="pencil" points={piece.map(coordinates).join(" ")}/>
+      }
     }
     <circle class="nib" r="130" transform="translate({coordinates(@nib)})"/>
   </svg>
@@ -65,29 +72,71 @@ view Highlight(track: Track) {
 }
 
 fn press(event: PointerEvent) {
-  if studio.brush is none or event.button != 0 { return }
+  brush = studio.brush else return
+  if event.button != 0 { return }
 
   // The zooming frame would otherwise take this as the start of a drag.
   event.stop_propagation()
   lose(keyboard)
-  studio.begin_stroke(event.id, spot_under(event))
+
+  plate = box_of(".surface")
+  frame = frame_on(plate, box_of(".zoomable-frame"))
+  start = position(plate, event.client_x, event.client_y)
+  studio.begin_stroke(event.id, frame.spot(brush, start))
+  if studio.gesture?.pointer == event.id { @drag = Drag { plate, frame, last: start } }
+}
+
+fn follow(event: PointerEvent) {
+  if studio.gesture?.pointer != event.id { return }
+
+  var held = @drag else panic("a pointer's stroke begins with a press")
+  for (x, y) in moves_in(event) {
+    next = position(held.plate, x, y)
+    studio.drag_stroke(event.id, held.frame, held.last, next)
+    held.last = next
+  }
+
+  @drag = held
+}
+
+// A busy page hears several moves as one, which could cut across a corner that the pointer went
+// round.
+fn moves_in(event: PointerEvent) -> List<(F64, F64)> {
+  var moves = List<(F64, F64)>()
+  if browser.event_of(event.handle)?.as<browser.PointerEvent>() is some(heard)
+      and heard.supports("getCoalescedEvents") {
+    moves = heard.get_coalesced_events().map(move => (move.client_x, move.client_y))
+  }
+
+  moves + [(event.client_x, event.client_y)]
 }
 
 fn lose(pointer: Int) {
   if studio.gesture?.pointer == pointer { studio.abandon_stroke() }
 }
 
-fn spot_under(event: PointerEvent) -> Spot {
-  column = event.x / event.width * F64(columns)
-  height = (1.0 - event.y / event.height) * F64(sky_height)
-  within_reach(column.to_int_clamped(), height.round().to_int_clamped())
+fn box_of(selector: Str) -> Rect { page.rect(selector) else panic("the plate is on the page") }
+
+// `x` and `y` are in pixels from the window's top left corner.
+fn position(plate: Rect, x: F64, y: F64) -> Position {
+  along = (x - plate.x) / plate.width * F64(columns * meter)
+  up = (1.0 - (y - plate.y) / plate.height) * F64(sky_height)
+  Position { x: along.round().to_int_clamped(), y: up.round().to_int_clamped() }
+}
+
+fn frame_on(plate: Rect, opening: Rect) -> Frame {
+  top_left = position(plate, opening.x, opening.y)
+  bottom_right = position(plate, opening.x + opening.width, opening.y + opening.height)
+  Frame {
+    left: max(top_left.x, 0),
+    right: min(bottom_right.x, columns * meter) - 1,
+    bottom: nearest_height(bottom_right.y),
+    top: nearest_height(top_left.y),
+  }
 }
 
 fn within_reach(column: Int, height: Int) -> Spot {
-  Spot {
-    column: nearest_column(column),
-    height: height.clamp(bottom_margin, sky_height - top_margin),
-  }
+  Spot { column: nearest_column(column), height: drawable_height(height) }
 }
 
 fn coordinates(spot: Spot) -> Text {

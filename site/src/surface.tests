@@ -56,14 +56,16 @@ fn zoom_in(tab: BrowserTab, presses: Int) -> Bounds {
 }
 
 // It starts in the frame, and each of its moves may end beyond any side. The window has only a
-// little room above the frame, and the pointer has to stay in the window.
+// little room above and below it, and the pointer has to stay in the window.
 fn wandering(edit rng: random.Rng, shown: Bounds) -> List<(Int, Int)> {
   var path = List<(Int, Int)>()
   for spread in [0.9, 1.5, 1.5, 1.5, 1.5, 1.5] {
     x = 120.0 + (rng.float() - 0.5) * spread * (shown.right - shown.left)
     y = 67.5 + (rng.float() - 0.5) * spread * (shown.top - shown.bottom)
-    highest = shown.top + 0.05 * (shown.top - shown.bottom)
-    path.push((x.to_int_clamped(), min(y, highest).to_int_clamped()))
+    room = 0.05 * (shown.top - shown.bottom)
+    path.push(
+      (x.to_int_clamped(), y.clamp(shown.bottom - 3.0 * room, shown.top + room).to_int_clamped())
+    )
   }
 
   path

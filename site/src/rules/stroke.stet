@@ -1,7 +1,8 @@
 // The path of the brush, from when it touches the paper until it's lifted.
 import ./grid { Column, Height, Spot, meter, nearest_height }
 
-// It has no gaps, however fast the brush moved: each spot is within a meter of the one before.
+// However fast the brush moved, each spot is within a meter of the one before, except where the
+// pointer left the frame and came back.
 pub type Stroke { pub readonly spots: List<Spot> } where spots.size >= 1
 
 pub fn Stroke.new(start: Spot) -> Stroke { Stroke { spots: [start] } }
@@ -15,6 +16,9 @@ pub fn Stroke.through(points: [(Int, Int)]) -> Stroke {
 }
 
 pub fn Stroke.extend_to(edit self, end: Spot) {
+  claim @spots[..old @spots.size] == old @spots and @finish() == end
+  claim every spot in @spots[old @spots.size..] { is_between(spot, old @finish(), end) }
+
   start = @finish()
   (across, up) = (end.column - start.column, end.height - start.height)
   steps = max(across.abs(), up.abs().ceil_div(meter))
@@ -25,6 +29,32 @@ pub fn Stroke.extend_to(edit self, end: Spot) {
       height: start.height + up * step / steps,
     })
   }
+}
+
+spec fn is_between(spot: Spot, one: Spot, other: Spot) -> Bool {
+  min(one.column, other.column) <= spot.column <= max(one.column, other.column)
+    and min(one.height, other.height) <= spot.height <= max(one.height, other.height)
+}
+
+// Goes on from another spot, and draws nothing on the way there.
+pub fn Stroke.skip_to(edit self, spot: Spot) {
+  if spot != @finish() { @spots.push(spot) }
+}
+
+// The stroke's unbroken parts.
+pub fn Stroke.pieces(self) -> List<List<Spot>> {
+  var pieces = List<List<Spot>>(), from = 0
+  for at, spot in @spots {
+    if @spots.get(at + 1) is some(next) and are_neighbors(spot, next) { continue }
+    pieces.push(@spots[from..at + 1])
+    from = at + 1
+  }
+
+  pieces
+}
+
+fn are_neighbors(one: Spot, other: Spot) -> Bool {
+  (one.column - other.column).abs() <= 1 and (one.height - other.height).abs() <= meter
 }
 
 pub fn Stroke.start(self) -> Spot {
@@ -77,6 +107,14 @@ test "a fast stroke skips no column" {
 
 test "the last pass over a column wins" {
   expect Stroke.through([(10, 10), (13, 10), (12, 11)]).profile() == [1000, 1000, 1100, 1000]
+}
+
+test "a stroke is in one piece until it skips" {
+  var stroke = Stroke.through([(10, 10), (13, 30)])
+  stroke.skip_to(stroke.finish())
+  stroke.skip_to(Spot { column: 13, height: 5000 })
+  stroke.extend_to(Spot { column: 15, height: 5000 })
+  expect stroke.pieces().map(piece => piece.size) == [21, 3]
 }
 
 expect smoothed([0, 0, 900, 0, 300], 1) == [0, 300, 300, 400, 300]
