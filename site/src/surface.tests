@@ -1,7 +1,9 @@
 // What the pointer draws when it leaves the frame.
 import random
 import test_tabs { BrowserTab, css }
-import ./hand { draw, open_plate, open_window, saved_lines, start_drawing }
+import ./hand {
+  drag_slowly, draw, open_plate, open_window, saved_lines, saved_scene, start_drawing,
+}
 import ./readback { number }
 
 with test_tabs
@@ -39,6 +41,66 @@ test "Rub out reaches only 3 m from a pointer at the very top of the plate" {
   expect saved_lines(tab) == [(40, 60, 127, 127)]
   draw(tab, "Rub out", [(50, 129)])
   expect saved_lines(tab).is_empty()
+}
+
+// The drag is straight, and is made either slowly or in one move.
+fn sweep(tab: BrowserTab, tool: Str, from: (Int, Int), to: (Int, Int)) {
+  if each(false, true) {
+    draw(tab, tool, [from, to])
+  } else {
+    tab.click(tool)
+    expect drag_slowly(tab, from, to)
+  }
+}
+
+// Whether these heights, from the left edge on, are within so many centimeters of a straight line.
+fn is_straight(heights: [Int], at_edge: Int, rise: Int, within: Int) -> Bool {
+  for column, height in heights {
+    if (height - (at_edge + rise * column)).abs() > within { return false }
+  }
+
+  true
+}
+
+test "a track that runs off the side is straight" {
+  set_time_limit(120s)
+  tab = plate_with([])
+  sweep(tab, "Track", (200, 100), (-32, 42))
+  expect saved_lines(tab) == [(0, 200, 50, 100)]
+  expect is_straight(saved_scene(tab).tracks[0].rails.map(rail => Int(rail)), 5000, 25, 25)
+}
+
+// Ground is craggy, and so is moved up to 2 m sideways.
+test "ground that runs off the side has no spike" {
+  set_time_limit(120s)
+  tab = plate_with([])
+  sweep(tab, "Ground", (100, 20), (-30, 85))
+  ground = saved_scene(tab).valley.ground[..100].map(height => Int(height))
+  expect (ground[0] - 7000).abs() <= 50 and is_straight(ground, 7000, -50, 125)
+}
+
+test "a line that's altered off the side has no hook" {
+  set_time_limit(120s)
+  tab = plate_with([(0, 239, 60)])
+  sweep(tab, "Alter", (100, 60), (-30, 86))
+  expect is_straight(saved_scene(tab).tracks[0].rails[..85].map(rail => Int(rail)), 8000, -20, 25)
+}
+
+test "Cut stops at the side of the frame on a magnified plate" {
+  set_time_limit(120s)
+  tab = plate_with([(0, 239, 60)])
+  tab.click("Zoom in")
+  draw(tab, "Cut", [(100, 60), (43, 60)])
+  expect saved_lines(tab) == [(0, 59, 60, 60), (101, 239, 60, 60)]
+}
+
+test "ground that's drawn over the top of the frame is unbroken, and 128 m high" {
+  set_time_limit(120s)
+  tab = plate_with([])
+  draw(tab, "Ground", [(60, 20), (100, 140), (140, 140), (180, 20)])
+  ground = saved_scene(tab).valley.ground
+  expect ground[110..131].all(height => height == 12800)
+  for column in 60..180 { expect (ground[column + 1] - ground[column]).abs() <= 600 }
 }
 
 // In meters, from the bottom left of the plate.
