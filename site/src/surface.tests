@@ -187,3 +187,20 @@ test "Rub out's stroke is just the part of the pointer's path that's inside the 
     expect strays(inside, stroke).first() is none
   }
 }
+
+test "any other stroke is the pointer's path between the frame's sides, held at its top and bottom" {
+  set_time_limit(240s)
+  tab = plate_with([])
+  presses = each(0, 1, 2)
+  shown = zoom_in(tab, presses)
+  var rng = random.new(u64(10 + presses))
+  (lowest, highest) = (max(shown.bottom, 2.0), min(shown.top, 128.0))
+  for tool in ["Ground", "River", "Track", "Alter", "Cut", "Ground", "Track", "Alter"] {
+    path = wandering(edit rng, shown)
+    between = passed(path).filter(point => shown.left <= point.0 <= shown.right)
+    held = between.map(((x, y)) => (x, y.clamp(lowest, highest)))
+    stroke = penciled(tab, tool, path)
+    expect strays(stroke, held).first() is none
+    expect strays(held, stroke).first() is none
+  }
+}
