@@ -31,6 +31,10 @@ none to keep the one that's there, the page says so and leaves that one.
   scrolled. The works, the caption and the report follow the brush, but the page keeps its height, and
   nothing scrolls or zooms it. Only the keyboard's brush moves a magnified view, to stay in sight. If
   the window itself changes and moves the plate, a drag is dropped.
+- **Left or right of the frame,** magnified or not, Ground, River, Track, Alter and Cut draw nothing. The
+  stroke runs to the very point where the pointer crossed, and goes on from where it comes back.
+  Straight above or below the frame, the brush is held at that edge, and within 2 to 128 m. Letting go
+  outside finishes the stroke, and its ends are carried on as usual.
 - **Rub out** works only along the pointer's path inside the frame, right up to its edges. If the
   pointer leaves and comes back elsewhere, nothing between those two places is touched.
 
