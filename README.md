@@ -37,6 +37,9 @@ none to keep the one that's there, the page says so and leaves that one.
   outside finishes the stroke, and its ends are carried on as usual.
 - **Rub out** works only along the pointer's path inside the frame, right up to its edges. If the
   pointer leaves and comes back elsewhere, nothing between those two places is touched.
+- **A pinch draws nothing.** If a second finger lands on the plate before the first has ever been 20
+  pixels from where it landed, the stroke is dropped, and the page says "Choose Look to pinch and zoom."
+  No finger draws until all of that pinch's have been lifted.
 
 ## Altering and cutting
 
@@ -209,6 +212,12 @@ The owner has settled these.
 - A browser that's killed may lose its last minute of strokes. Saves stay where they are, in its local
   storage.
 - A harmless save that no brush could make still opens, such as one with a river 1 m wide.
+- A second finger is ignored if it lands once the first has been 20 pixels from where it landed. So a
+  pinch that starts that late still draws.
+- Overlapping lines may fail to join, with no message.
+- Ground that's drawn in a river shows only once the river is gone.
+- Space lowers the brush whenever the plate has the focus.
+- One unreadable earlier drawing hides the whole list, with no notice.
 
 ## What the brief left open
 

@@ -1,17 +1,30 @@
 // The clear sheet on top of the plate, which turns a pointer or the keyboard into strokes.
 import browser
 import page { Rect }
+import widgets/toasts
 import ./engraving/pen { view_box }
 import ./rules/frame { Frame, Position, drawable_height }
 import ./rules/grid { Spot, columns, meter, nearest_column, nearest_height, sky_height }
 import ./rules/track { Track }
 import ./studio { keyboard }
 
-// Where the pointer that's drawing last was. The plate can't move meanwhile, so its box in the
-// window and its frame are measured just once.
-data Drag { plate: Rect, frame: Frame, last: Position }
+// A finger that has been this many pixels from where it landed is drawing, and not starting a
+// pinch.
+const pinch_slack = 20.0
+
+// The plate can't move during a drag, so its box in the window and its frame are measured just
+// once.
+data Drag {
+  plate: Rect,
+  frame: Frame,
+  last: Position,
+  landing: (F64, F64)?,  // Where a finger landed, for as long as it may be starting a pinch.
+}
 
 var drag: Drag? = none
+
+// The fingers of a pinch that haven't been lifted yet.
+var pinching = Set<Int>()
 
 // `on.aim` tells where the keyboard's brush is, whenever that needs to be seen.
 pub view Surface(on.aim: Spot) {
@@ -46,7 +59,7 @@ pub view Surface(on.aim: Spot) {
     tabindex="0"
     on.pointerdown={press(event)}
     on.pointermove={follow(event)}
-    on.pointerup={studio.finish_stroke(event.id)}
+    on.pointerup={lift(event.id)}
     on.pointercancel={lose(event.id)}
     on.keydown={steer(event)}
     on.keyup={if event.key == "Tab" and studio.brush is not none { on.aim(@nib) }}
@@ -78,12 +91,29 @@ fn press(event: PointerEvent) {
   // The zooming frame would otherwise take this as the start of a drag.
   event.stop_propagation()
   lose(keyboard)
+  if event.touch and joins_a_pinch(event.id) { return }
 
   plate = box_of(".surface")
   frame = frame_on(plate, box_of(".zoomable-frame"))
   start = position(plate, event.client_x, event.client_y)
   studio.begin_stroke(event.id, frame.spot(brush, start))
-  if studio.gesture?.pointer == event.id { @drag = Drag { plate, frame, last: start } }
+  if studio.gesture?.pointer != event.id { return }
+
+  landing = if event.touch { some((event.client_x, event.client_y)) } else { none }
+  @drag = Drag { plate, frame, last: start, landing }
+}
+
+// A pinch begins by dropping the first finger's stroke, and lasts until all its fingers are lifted.
+fn joins_a_pinch(finger: Int) -> Bool {
+  if studio.gesture is some(first) and @drag is some(held) and held.landing is not none {
+    @pinching.add(first.pointer)
+    studio.abandon_stroke()
+    toasts.show("Choose Look to pinch and zoom.")
+  }
+
+  if @pinching.is_empty() { return false }
+  @pinching.add(finger)
+  true
 }
 
 fn follow(event: PointerEvent) {
@@ -94,6 +124,9 @@ fn follow(event: PointerEvent) {
     next = position(held.plate, x, y)
     studio.drag_stroke(event.id, held.frame, held.last, next)
     held.last = next
+    if held.landing is some((x0, y0)) and (x - x0).hypot(y - y0) >= pinch_slack {
+      held.landing = none
+    }
   }
 
   @drag = held
@@ -111,7 +144,13 @@ fn moves_in(event: PointerEvent) -> List<(F64, F64)> {
   moves + [(event.client_x, event.client_y)]
 }
 
+fn lift(pointer: Int) {
+  @pinching.swap_remove(pointer)
+  studio.finish_stroke(pointer)
+}
+
 fn lose(pointer: Int) {
+  @pinching.swap_remove(pointer)
   if studio.gesture?.pointer == pointer { studio.abandon_stroke() }
 }
 
