@@ -134,13 +134,20 @@ These are **proved** too.
   long. A mouth gets an iron collar if a portal would reach a river's columns. Otherwise it gets a
   portal, unless the tunnel is under 4 m long.
 - **An arch's ring** is divided into just the planned number of stones.
+- **The frame.** A pointer's move adds to a stroke only in columns that the frame shows. For Rub out
+  that's inside the frame, and for the other brushes from 2 to 128 m up. A move that's wholly to one
+  side of the frame adds nothing, and nor does one of Rub out's that's wholly above or below it. After
+  any other move, a brush that draws is in the pointer's column, or at the side that it crossed.
+- **Earlier drawings.** At most five are listed, and never the one on the plate. A drawing that gives
+  way to another plate is listed first. Another is dropped only if all five places are taken and the
+  new plate isn't from the list, so opening a listed one drops none.
 
 ### Where the proofs stop
 
-They begin with a stroke that's already been recorded. Turning a drag or the keys into that stroke is
-only tested, and REVIEWS.md has two bugs there. On a page that's scrolled down, the plate can jump under
-the brush, so that a track goes astray or Rub out takes a line that wasn't aimed at. And a stroke that
-runs off the side of the plate is bent near that edge.
+They begin with a frame and a pointer's moves that have already been measured on the plate. Measuring
+them, holding the plate still and turning the keys into a stroke are only tested. So is that a stroke
+lies along the pointer's path, and meets a side at the height where that crossed. The proofs about
+earlier drawings are about the list alone, and that the page keeps and saves it is only tested.
 
 They end before anything is drawn: at the plan, where a pier is a position and an arch is four numbers,
 and at the choice of a tunnel's materials and a ring's stones. They don't say that the prices make a
@@ -158,6 +165,10 @@ These are **only tested**.
 - No row of arches could replace a girder even with piers closer than 3 m. A model that shares no
   code with the planner checks that, and the cost, on the rough sites and the shared ones.
 - The caption, the report and the print agree with the plan, and the page plans the scene it shows.
+- The plate stays still, with every brush in six windows, and through the wheel, the keys and the zoom
+  buttons. A stroke is the pointer's path as "Drawing" says, on 60 paths that wander in and out of the
+  frame, at three magnifications. A pinch changes nothing, with up to three fingers. Real scrollbars, a
+  zoom or a scroll that's still gliding, and moves that a busy page hears as one were only tried by hand.
 - Ground and tracks follow the stroke, and a river is no wider than its stroke, or than 5 m for a dab.
 - Within 10 m of Alter's stroke, the proofs say only that a tram can climb the rails. That they follow
   the stroke, ease into the old rails, keep their slope in a line's last meters and are carried on to a
@@ -167,9 +178,9 @@ These are **only tested**.
   and with six lines in one corner.
 - An eraser that touches no track takes just the rivers that are engraved within 3 m of it.
 - Neither the brushes nor the engraver panics.
-- The tram, zooming, the keys, Undo and saving. That includes the earlier drawings, the notice of an
-  unreadable save, a tab that has missed another's save, and that the keyboard's brush reaches
-  everywhere and stays in view.
+- The tram, zooming, the keys, Undo and saving. That includes looks at earlier drawings among changes,
+  Undo, Redo and reloads, the notice of an unreadable save, a tab that has missed another's save, and
+  that the keyboard's brush reaches everywhere and stays in view.
 
 These are **checked at run time**.
 
@@ -222,6 +233,9 @@ The owner has settled these.
 ## What the brief left open
 
 - Your first track replaces a sample's tracks, which would leave no place for its piers.
+- Undo and Redo of a new plate list the drawing that they take off it, as opening one does. Where that
+  brings back a sample or a blank plate, and there are six drawings by then, the oldest is pushed off.
+- Nothing scrolls or zooms while the keyboard's brush is down, either. Space, Escape or Tab ends that.
 - The notice of an unreadable save stays until it's dismissed, or the save is set aside.
 - Where a track stops and no pier can stand, its last girder hangs from a balloon. At the edge of
   the plate, it's taken to rest on something beyond. A gap that's too low for an arch gets a girder
@@ -251,7 +265,9 @@ must do, which taking.stet, altering.stet and cutting.stet carry out. The spec f
 in spacing.tests and rework_model.tests repeat the program's numbers on purpose, so that one slip can't
 change both.
 engraving/ turns a plan into SVG paths, and asks rules/tunnel.stet what a tunnel is made of.
-studio.stet and traffic.stet have the state, and the other files have the views.
+rules/frame.stet turns a pointer's moves into a stroke, and rules/portfolio.stet lists the earlier drawings.
+studio.stet and traffic.stet have the state, easel.stet holds the page still, and the other files have
+the views.
 
 The page uses Stet's look, icons, menus, toasts, shortcuts, data table, zoomable frame and undo. It
 leaves out tooltips, since each of its own buttons has a label, and the tool's hint has to show on a

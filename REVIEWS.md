@@ -1,5 +1,7 @@
 # Reviews
 
+Every bug below has since been fixed, and every question settled. README.md says what holds today.
+
 ## 2027-01-08, of b72bada
 
 Two bugs were found, both in how a drag becomes a stroke. No proved rule was seen to fail. A point is
