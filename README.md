@@ -36,7 +36,9 @@ none to keep the one that's there, the page says so and leaves that one.
   Straight above or below the frame, the brush is held at that edge, and within 2 to 128 m. Letting go
   outside finishes the stroke, and its ends are carried on as usual.
 - **Rub out** works only along the pointer's path inside the frame, right up to its edges. If the
-  pointer leaves and comes back elsewhere, nothing between those two places is touched.
+  pointer leaves and comes back elsewhere, nothing between those two places is touched. The frame
+  includes any part that's scrolled out of the window, so Rub out works there.
+- **Ground** is never drawn lower than 6 m.
 - **A pinch draws nothing.** If a second finger lands on the plate before the first has ever been 20
   pixels from where it landed, the stroke is dropped, and the page says "Choose Look to pinch and zoom."
   No finger draws until all of that pinch's have been lifted.
