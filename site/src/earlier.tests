@@ -3,6 +3,7 @@ import json
 import random
 import test_tabs { BrowserTab, css }
 import ./hand { draw, open_plate, open_window, saved_lines, saved_scene, surface }
+import ./readback { messages }
 import ./rules/presets { Preset }
 import ./rules/scene { Scene }
 import ./rules/sketches { level_lines }
@@ -20,11 +21,13 @@ fn count_listed(tab: BrowserTab) -> Int {
   count
 }
 
-// Drawings A to F have one track each, at heights of 20 to 70 m. F is left on the plate.
-fn six_drawings() -> BrowserTab {
+// Drawings A, B, C and so on have one track each, at heights of 20, 30, 40 m and so on. The last is
+// left on the plate.
+fn draw_lettered(count: Int) -> BrowserTab {
   tab = open_window(1400, 900)
-  for height in 20..=70 by 10 {
+  for place in 0..count {
     open_plate(tab, "A blank plate")
+    height = 20 + 10 * place
     draw(tab, "Track", [(40, height), (60, height)])
   }
 
@@ -47,18 +50,32 @@ fn tour(tab: BrowserTab) -> Text {
 
 test "opening the oldest of five drawings lists the one that it replaced, and the other four" {
   set_time_limit(120s)
-  tab = six_drawings()
+  tab = draw_lettered(6)
   open_plate(tab, "5 drawings ago")
   expect on_the_plate(tab) == "A" and tour(tab) == "FEDCB"
 }
 
 test "a look at the oldest of five drawings loses none, whichever way you go back" {
   set_time_limit(120s)
-  tab = six_drawings()
+  tab = draw_lettered(6)
   open_plate(tab, "5 drawings ago")
   if each(false, true) { tab.click("Undo") } else { open_plate(tab, "Your last drawing") }
   tab.reload()
   expect on_the_plate(tab) == "F" and tour(tab) == "AEDCB"
+}
+
+test "one unreadable earlier drawing hides the whole list, with no message" {
+  set_time_limit(120s)
+  tab = draw_lettered(3)
+  expect count_listed(tab) == 2
+  list = tab.stored(:local, "portfolio") else panic("a list is saved")
+  tab.store(:local, "portfolio", list.replace(`"rails":[3000,`, `"rails":[3900,`))
+  tab.reload()
+  expect saved_lines(tab) == [(40, 60, 40, 40)] and messages(tab) == ""
+  expect tab.has_text(css("figcaption"), "21 meters")
+  tab.click("New plate")
+  expect tab.texts(css("[role=menuitem]"))
+    == ["The great gorge", "The estuary", "Rival companies", "Through the peaks", "A blank plate"]
 }
 
 // The drawings that the menu offers, none of which may be on the plate.
@@ -110,6 +127,18 @@ test "a drawing stays on the plate if there's room to save another there, but no
   expect tab.is_disabled("Undo") and tab.is_disabled("Redo")
   tab.reload()
   expect within_reach(tab) == before
+}
+
+test "an earlier drawing is opened if there's no room to save anything, and that can be undone" {
+  set_time_limit(120s)
+  tab = with_drawings(2)
+  (plate, shown) = (saved_scene(tab), tab.texts(css(".report tbody tr")))
+  tab.set_storage_full(true)
+  open_plate(tab, "Your last drawing")
+  expect tab.texts(css(".report tbody tr")) != shown and saved_scene(tab) == plate
+  expect not messages(tab).contains("stays on the plate")
+  tab.click("Undo")
+  expect tab.texts(css(".report tbody tr")) == shown
 }
 
 type Step = look | change | blank | undo | redo | reload

@@ -44,6 +44,14 @@ pub fn open_window(width: Int, height: Int, has_touch: Bool = false) -> BrowserT
   tab
 }
 
+// A blank plate, with a track drawn for each first column, last column and height.
+pub fn plate_with(lines: [(Int, Int, Int)]) -> BrowserTab {
+  tab = open_window(1400, 900)
+  open_plate(tab, "A blank plate")
+  for (first, last, height) in lines { draw(tab, "Track", [(first, height), (last, height)]) }
+  tab
+}
+
 pub fn scroll_to_bottom(tab: BrowserTab) { tab.scroll_by(css("figcaption"), 0.0, 5000.0) }
 
 // The place on the screen where a point was when the plate had this box. It's given from the corner

@@ -1,8 +1,20 @@
 import random
-import test_tabs { BrowserTab, css, open_tab }
-import ./hand { move_to, open_blank_plate, start_drawing, surface }
+import test_tabs { BrowserTab, css, open_tab, wait }
+import ./hand { draw, move_to, open_blank_plate, plate_with, saved_scene, start_drawing, surface }
 
 with test_tabs
+
+test "each tool has a key" {
+  tab = plate_with([])
+  tab.focus(surface())
+  for (key, tool) in [
+    ("r", "River"), ("t", "Track"), ("a", "Alter"), ("c", "Cut"), ("e", "Rub out"), ("l", "Look"),
+    ("g", "Ground"),
+  ] {
+    tab.press(key)
+    expect tab.texts(css(".tools [aria-pressed=true]")) == [tool]
+  }
+}
 
 test "a track can be drawn, undone and redone with the keyboard alone" {
   tab = open_blank_plate()
@@ -48,6 +60,17 @@ test "the mouse takes over from a stroke that Space began" {
   move_to(tab, (89, 16))
   tab.pointer_up()
   expect tab.texts(css("figcaption")) == ["50 meters of tramway, with 1 embankment"]
+}
+
+test "after a stroke by the mouse, Space lowers the keyboard's brush and doesn't scroll" {
+  set_time_limit(120s)
+  tab = plate_with([])
+  draw(tab, "Ground", [(100, 14), (140, 30)])
+  page_top = tab.bounding_box(css("html")).y
+  for _ in 0..2 { tab.press("space") }
+  wait(300ms)
+  expect tab.bounding_box(css("html")).y == page_top
+  expect saved_scene(tab).valley.ground[20] == 10000
 }
 
 test "a track of 13 m can be laid 3 m above the ground with the keyboard alone" {

@@ -21,6 +21,9 @@ pub fn Mark.encloses(self, x: F64, y: F64) -> Bool {
   is_inside
 }
 
+// All that the page's toasts say.
+pub fn messages(tab: BrowserTab) -> Text { tab.texts(css(".toasts")).join("") }
+
 pub fn marks(tab: BrowserTab, ink: Str) -> List<Mark> {
   layer = css(".ink-{ink}")
   if tab.count(layer) == 0 { return [] }

@@ -1,6 +1,6 @@
 import test_tabs { BrowserTab, css }
-import ./hand { draw, open_blank_plate }
-import ./readback { marks }
+import ./hand { draw, open_blank_plate, plate_with, saved_scene }
+import ./readback { marks, messages }
 
 with test_tabs
 
@@ -74,4 +74,55 @@ test "on a phone, a row of the report takes three lines at most, and shows every
       expect not row[at].overlaps(row[at - 1]) and row[at].x + row[at].width <= 390.0
     }
   }
+}
+
+test "ground is never drawn lower than 6 m, and the report measures from there" {
+  set_time_limit(120s)
+  tab = plate_with([])
+  draw(tab, "Ground", [(100, 2), (140, 2)])
+  ground = saved_scene(tab).valley.ground
+  expect ground[100..141].all(height => height == 600)
+  expect [86, 93, 147, 154].map(column => ground[column]) == [1400, 1000, 1000, 1400]
+  draw(tab, "Track", [(105, 30), (135, 30)])
+  expect rows(tab) == ["Span | 1 | 105 | 31 | Up to 24 m high, with 4 piers and 3 arches"]
+}
+
+test "ground that's drawn in a river shows only once the river is rubbed out" {
+  set_time_limit(120s)
+  tab = plate_with([])
+  draw(tab, "River", [(100, 14), (139, 14)])
+  draw(tab, "Track", [(0, 40), (239, 40)])
+  bridged = "240 meters of tramway, with 16 arches and 1 iron girder"
+  expect tab.texts(css("figcaption")) == [bridged]
+  draw(tab, "Ground", [(115, 60), (124, 60)])
+  expect tab.texts(css("figcaption")) == [bridged] and messages(tab) == ""
+  draw(tab, "Rub out", [(120, 10)])
+  expect tab.texts(css("figcaption"))
+    == ["240 meters of tramway, with 18 arches, 2 embankments and 1 tunnel"]
+  expect rows(tab).any(row => row.starts_with("Tunnel | 1 | 109 | 22 |"))
+}
+
+test "a report of 31 stretches has 25 on its first page, and six on its second" {
+  set_time_limit(120s)
+  tab = plate_with([])
+  for column in 15..=225 by 15 { draw(tab, "River", [(column, 14)]) }
+  draw(tab, "Track", [(0, 16), (239, 16)])
+  expect tab.texts(css("figcaption"))
+    == ["240 meters of tramway, with 15 iron girders and 16 embankments"]
+  expect rows(tab).size == 25
+  tab.click("Next page")
+  rest = rows(tab)
+  expect rest.size == 6 and rest[0].starts_with("Span | 1 | 193 | 5 |")
+  expect rest[5].starts_with("Embankment | 1 | 228 | 12 |")
+}
+
+test "a line across a deep valley with a river is a viaduct of three tiers" {
+  set_time_limit(120s)
+  tab = plate_with([])
+  draw(tab, "Ground", [(0, 80), (40, 80), (100, 20), (140, 20), (200, 80), (239, 80)])
+  draw(tab, "River", [(110, 20), (125, 20)])
+  draw(tab, "Track", [(0, 82), (239, 82)])
+  expect tab.texts(css("figcaption"))
+    == ["240 meters of tramway, with 21 arches in 3 tiers and 2 embankments"]
+  expect rows(tab)[1] == "Span | 1 | 42 | 158 | Up to 63 m high, with 11 piers and 21 arches"
 }

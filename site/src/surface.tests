@@ -1,20 +1,10 @@
 // What the pointer draws when it leaves the frame.
 import random
 import test_tabs { BrowserTab, css }
-import ./hand {
-  drag_slowly, draw, open_plate, open_window, saved_lines, saved_scene, start_drawing,
-}
+import ./hand { drag_slowly, draw, plate_with, saved_lines, saved_scene, start_drawing }
 import ./readback { number }
 
 with test_tabs
-
-// A blank plate, with a track drawn for each first column, last column and height.
-fn plate_with(lines: [(Int, Int, Int)]) -> BrowserTab {
-  tab = open_window(1400, 900)
-  open_plate(tab, "A blank plate")
-  for (first, last, height) in lines { draw(tab, "Track", [(first, height), (last, height)]) }
-  tab
-}
 
 // The frame shows from 60 to 180 m, and 43 m is 155 pixels past it.
 test "Rub out spares a line that's out of sight on a magnified plate" {

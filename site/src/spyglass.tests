@@ -1,0 +1,18 @@
+// Zooming, and riding along.
+import test_tabs { css, wait }
+import ./hand { plate_with, surface }
+
+with test_tabs
+
+test "a ride ends when Undo takes its line away" {
+  set_time_limit(120s)
+  tab = plate_with([(0, 239, 60)])
+  whole = tab.bounding_box(surface())
+  tab.click("Ride along")
+  wait(1s)
+  expect tab.bounding_box(surface()).width.is_near(3.0 * whole.width, 1.0)
+  tab.click("Undo")
+  expect tab.bounding_box(surface()) == whole and tab.is_disabled("Ride along")
+  expect tab.texts(css(".tools [aria-pressed=true]")) == ["Track"]
+  expect tab.texts(css("figcaption")) == ["A valley that is waiting for its railway"]
+}
