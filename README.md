@@ -267,7 +267,7 @@ must do, which taking.stet, altering.stet and cutting.stet carry out. The spec f
 in spacing.tests and rework_model.tests repeat the program's numbers on purpose, so that one slip can't
 change both.
 engraving/ turns a plan into SVG paths, and asks rules/tunnel.stet what a tunnel is made of.
-rules/frame.stet turns a pointer's moves into a stroke, and rules/portfolio.stet lists the earlier drawings.
+rules/frame.stet turns a pointer's moves into a stroke, and rules/earlier.stet lists the earlier drawings.
 studio.stet and traffic.stet have the state, easel.stet holds the page still, and the other files have
 the views.
 

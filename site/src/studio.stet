@@ -2,10 +2,10 @@
 import storage
 import extra/undo { History }
 import widgets/toasts
+import ./earlier
 import ./traffic
 import ./rules/frame { Frame, Position }
 import ./rules/grid { Spot }
-import ./rules/portfolio { listed, shelved }
 import ./rules/presets { Preset }
 import ./rules/scene { Brush, Refusal, Scene }
 import ./rules/stroke { Stroke }
@@ -44,9 +44,7 @@ task own_up_to_a_lost_drawing {
   _ = await toasts.show_with_button(apology, "OK", kind: :warning, duration: 0s)
 }
 
-// The drawings that other plates have replaced, newest first. Unlike Undo, these outlast a reload.
-live kept = storage.slot("portfolio", List<Scene>())
-pub live earlier_drawings = listed(@kept.value, @finished)
+pub live earlier_drawings = earlier.drawings_besides(@finished)
 
 pub live can_undo = @history.can_undo()
 pub live can_redo = @history.can_redo()
@@ -155,7 +153,7 @@ pub fn reopen(drawing: Scene) {
   change_plate(drawing)
 
   // With room to save the plate but not the list, a reload would lose the drawing that gave way.
-  if @kept.has_failed and not @saved.has_failed and is_drawing(before.scene) {
+  if not @saved.has_failed and earlier.failed_to_keep(before.scene) {
     put_up(before)
     @history = steps
     toasts.show("There's no room to keep this drawing, so it stays on the plate.")
@@ -171,8 +169,8 @@ fn change_plate(next: Scene) {
 // In the middle of a stroke, this takes back only that stroke.
 pub fn go_back() {
   @saved.read_again()
-  var earlier = current()
-  if @gesture is none and @history.undo(edit earlier) { put_up(earlier) }
+  var previous = current()
+  if @gesture is none and @history.undo(edit previous) { put_up(previous) }
   abandon_stroke()
 }
 
@@ -193,19 +191,10 @@ fn current() -> Version { Version { scene: @finished, plate_number: @plate_numbe
 
 // No drawing gives way to another plate without being kept, even by Undo or Redo.
 fn put_up(next: Version) {
-  if next.plate_number != @plate_number {
-    replaced = copy @finished
-    is_drawn = is_drawing(replaced)
-    if is_drawn or is_drawing(next.scene) {
-      @kept.change(drawings => drawings = shelved(drawings, replaced, is_drawn, next.scene))
-    }
-  }
-
+  if next.plate_number != @plate_number { earlier.note_replacement(@finished, next.scene) }
   @plate_number = next.plate_number
   @saved.set(next.scene)
 }
-
-fn is_drawing(scene: Scene) -> Bool { Preset.all.all(preset => preset.scene() != scene) }
 
 table explanation(refusal: Refusal) -> Str {
   :too_short        => "That's too short for a tram. Drag sideways to lay a track."
