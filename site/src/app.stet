@@ -2,9 +2,9 @@ import widgets/shortcuts
 import widgets/toasts
 import ./easel
 import ./keys
+import ./preview
 import ./report { Report }
 import ./rules/figures
-import ./studio
 import ./spyglass { Spyglass }
 import ./toolbar { Actions, Tools }
 
@@ -24,7 +24,7 @@ view Page() {
       </header>
       <figure>
         <div class="frame"><Spyglass/></div>
-        <figcaption>{figures.caption(studio.plan)}</figcaption>
+        <figcaption>{figures.caption(preview.plan)}</figcaption>
       </figure>
       <Actions/>
       <Report/>

@@ -1,5 +1,6 @@
 // The keyboard's shortcuts.
 import widgets/shortcuts { Command }
+import ./changes
 import ./rules/scene { Brush }
 import ./studio
 
@@ -21,8 +22,8 @@ pub const commands: List<Command<Shortcut>> = [
 pub fn run(shortcut: Shortcut) {
   match shortcut {
     :pick_up(brush) => studio.pick_up(brush)
-    :undo => studio.go_back()
-    :redo => studio.go_forward()
+    :undo => changes.make(:undo)
+    :redo => changes.make(:redo)
     :abandon => studio.abandon_stroke()
   }
 }

@@ -5,6 +5,7 @@ import ./engraving/signboards { Signboard, board_size, signboards }
 import ./engraving/sky { backdrop, valley_mist }
 import ./engraving/tram
 import ./engraving/works { Works }
+import ./preview
 import ./rules/grid { Spot, sky_height }
 import ./rules/line { Line }
 import ./studio
@@ -12,12 +13,12 @@ import ./surface { Surface }
 import ./traffic
 
 // Going through `valley` keeps the ground from being engraved again while a track is drawn.
-live valley = studio.plan.valley
+live valley = preview.plan.valley
 live ground = landscape(@valley)
-live built = Works(studio.plan)
-live boards = signboards(studio.plan)
+live built = Works(preview.plan)
+live boards = signboards(preview.plan)
 live car = tram.car()
-live mist = valley_mist() + studio.plan.lines.flat_map(line => tram.mist(line))
+live mist = valley_mist() + preview.plan.lines.flat_map(line => tram.mist(line))
 
 // Each sheet is an <svg> of its own, so that the browser repaints only the ones that change.
 pub view Plate(on.aim: Spot) {
@@ -30,7 +31,7 @@ pub view Plate(on.aim: Spot) {
     <Sheet><Layers layers={@ground}/></Sheet>
     <Sheet><Layers layers={@built.buried}/></Sheet>
     <Sheet>
-      for i, line in studio.plan.lines key i { <Tram line={line}/> }
+      for i, line in preview.plan.lines key i { <Tram line={line}/> }
     </Sheet>
     <Sheet><Layers layers={@built.foreground}/></Sheet>
     <div class="mist" class.thin={studio.gesture is not none}>

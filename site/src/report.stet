@@ -2,11 +2,11 @@
 import extra/data_table
 import widgets/shortcuts
 import ./keys
+import ./preview
 import ./rules/arch { widest_arch }
 import ./rules/figures
 import ./rules/grid { meter }
 import ./rules/site { highest_embankment }
-import ./studio
 
 pub view Report() {
   live columns = [
@@ -16,7 +16,7 @@ pub view Report() {
     data_table.column("length", "Length (m)", numeric: true),
     data_table.column("notes", "Notes", sortable: false),
   ]
-  live entries = figures.entries(studio.plan)
+  live entries = figures.entries(preview.plan)
   live table = data_table.table(@entries, entry => "{entry.line}-{entry.start}", @columns)
 
   <section class="company-rules">

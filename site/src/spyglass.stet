@@ -1,8 +1,10 @@
 // Zooms in on the plate, either by hand or by following the highest-numbered line's tram.
 import browser
 import extra/zoomable { Zoom, Zoomable }
+import ./changes
 import ./engraving/tram { placement }
 import ./plate { Plate }
+import ./preview
 import ./rules/grid { Spot, columns, meter, sky_height }
 import ./studio
 import ./traffic
@@ -44,12 +46,18 @@ task pause_a_glide {
   await until not studio.is_dragging
 }
 
+task end_a_ride_with_no_tram {
+  run while studio.is_riding and changes.finished.tracks.is_empty()
+
+  studio.pick_up(:track)
+}
+
 task follow_the_tram {
   run while studio.is_riding
 
   @zoom = Zoom.new(scale: riding_scale)
   while @zoom.scale > 1.0 {
-    line = studio.plan.lines.last() else return
+    line = preview.plan.lines.last() else return
     tram_at = placement(line.track, traffic.seconds)
     look_at(F64(tram_at.x) / F64(columns * meter), F64(tram_at.y + look_down) / F64(sky_height))
     _ = await Window.next_frame()

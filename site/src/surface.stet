@@ -2,7 +2,9 @@
 import browser
 import page { Rect }
 import widgets/toasts
+import ./changes
 import ./engraving/pen { view_box }
+import ./preview
 import ./rules/frame { Frame, Position, drawable_height }
 import ./rules/grid { Spot, columns, meter, nearest_column, nearest_height, sky_height }
 import ./rules/track { Track }
@@ -40,7 +42,7 @@ pub view Surface(on.aim: Spot) {
       "ArrowDown" => @nib = within_reach(@nib.column, @nib.height - up)
       " " if event.repeat => {}
       " " if studio.gesture is none => studio.begin_stroke(keyboard, @nib)
-      " " => studio.finish_stroke(keyboard)
+      " " => lift(keyboard)
       else => return
     }
 
@@ -65,7 +67,7 @@ pub view Surface(on.aim: Spot) {
     on.keyup={if event.key == "Tab" and studio.brush is not none { on.aim(@nib) }}
     on.blur={lose(keyboard)}
   >
-    for i, track in studio.tracks_in_hand key i { <Highlight track={track}/> }
+    for i, track in preview.tracks_in_hand key i { <Highlight track={track}/> }
     if studio.gesture is some(gesture) {
       for i, piece in gesture.stroke.pieces() key i {
         <polyline class="pencil" points={piece.map(coordinates).join(" ")}/>
@@ -146,7 +148,7 @@ fn moves_in(event: PointerEvent) -> List<(F64, F64)> {
 
 fn lift(pointer: Int) {
   @pinching.swap_remove(pointer)
-  studio.finish_stroke(pointer)
+  if studio.gesture?.pointer == pointer { changes.make(:finish_stroke) }
 }
 
 fn lose(pointer: Int) {

@@ -2,11 +2,13 @@
 import browser
 import icons { Icon }
 import widgets/menus
-import ./traffic
+import ./changes
 import ./engraving/print { print }
+import ./preview
 import ./rules/presets { Preset }
 import ./rules/scene { Brush }
 import ./studio
+import ./traffic
 
 pub view Tools() {
   <div class="tools" role="group" aria-label="Tools">
@@ -30,9 +32,9 @@ fn hint(brush: Brush?) -> Str {
   match chosen {
     :ground => "Drag a skyline across the plate. Make the valley deep."
     :river => "Drag from bank to bank. A wide river will need iron."
-    :track if studio.finished.tracks.is_empty() =>
+    :track if changes.finished.tracks.is_empty() =>
       "Drag a line across the sky, and the arches will follow."
-    :track if studio.finished.is_sample =>
+    :track if changes.finished.is_sample =>
       "Drag a line across the sky. It will be built in place of this sample."
     :track => "Drag another line, or Alter one. A line over another will need iron."
     :alter => "Start on a line to redraw it, lengthen it or join it to another."
@@ -43,10 +45,10 @@ fn hint(brush: Brush?) -> Str {
 
 pub view Actions() {
   <div class="actions">
-    <button class="ghost" disabled={not studio.can_undo} on.click={studio.go_back()}>
+    <button class="ghost" disabled={not changes.can_undo} on.click={changes.make(:undo)}>
       <Icon name={icons.undo_2}/>"Undo"
     </button>
-    <button class="ghost" disabled={not studio.can_redo} on.click={studio.go_forward()}>
+    <button class="ghost" disabled={not changes.can_redo} on.click={changes.make(:redo)}>
       <Icon name={icons.redo_2}/>"Redo"
     </button>
     <button class="ghost" on.click={traffic.start_or_stop()}>
@@ -58,7 +60,7 @@ pub view Actions() {
     </button>
     <button
       class="ghost"
-      disabled={studio.plan.lines.is_empty()}
+      disabled={preview.plan.lines.is_empty()}
       on.click={if studio.is_riding { studio.pick_up(:track) } else { studio.ride_along() }}
     >
       <Icon name={icons.tram_front}/>
@@ -67,10 +69,10 @@ pub view Actions() {
     <menus.Menu class="ghost">
       view label() { <Icon name={icons.images}/>"New plate" }
       for preset in Preset.all {
-        <menus.MenuItem on.click={studio.open(preset)}>{preset.title}</menus.MenuItem>
+        <menus.MenuItem on.click={changes.make(:open(preset))}>{preset.title}</menus.MenuItem>
       }
-      for i, drawing in studio.earlier_drawings key i {
-        <menus.MenuItem on.click={studio.reopen(drawing)}>
+      for i, drawing in changes.earlier_drawings key i {
+        <menus.MenuItem on.click={changes.make(:reopen(drawing))}>
           if i == 0 { "Your last drawing" } else { "{i + 1} drawings ago" }
         </menus.MenuItem>
       }
@@ -82,5 +84,5 @@ pub view Actions() {
 }
 
 fn save_print() {
-  Files.download(File([print(studio.plan, traffic.seconds)], "viaduct.svg"))
+  Files.download(File([print(preview.plan, traffic.seconds)], "viaduct.svg"))
 }
