@@ -140,6 +140,20 @@ test "the line that's taken is highlighted through a cut or a join, and only the
   }
 }
 
+test "a refused join highlights just the taken line, and a cut of a whole line nothing" {
+  set_time_limit(120s)
+  tab = open_blank_plate()
+  draw(tab, "Track", [(20, 40), (100, 40)])
+  draw(tab, "Track", [(120, 70), (200, 70)])
+  start_drawing(tab, "Alter", [(100, 40), (120, 70)])
+  wait(50ms)
+  expect highlights(tab) == ["2050,9500 to 10050,9500"]
+  tab.pointer_up()
+  start_drawing(tab, "Cut", [(22, 40), (98, 40)])
+  wait(50ms)
+  expect highlights(tab).is_empty() and tab.count(css(".pencil")) == 1
+}
+
 test "a stroke that finishes well along another line is highlighted as a join, and is one Undo" {
   set_time_limit(120s)
   tab = open_blank_plate()

@@ -13,6 +13,12 @@ pub type Post = Int where 0 <= it <= columns
 
 pub data Spot { column: Column, height: Height }
 
+// `step` leads from a column to its neighbor on that side.
+pub table Side | step: Int {
+  left         | -1
+  right        | 1
+}
+
 pub fn nearest_column(column: Int) -> Column { column.clamp(0, columns - 1) }
 
 pub fn nearest_height(height: Int) -> Height { height.clamp(0, sky_height) }

@@ -3,7 +3,7 @@ import ./altering { Sides }
 import ./cutting { are_pieces }
 import ./scene { Brush, Refusal }
 import ./stroke { Stroke }
-import ./taking { joined_line, nearest_line }
+import ./taking { find_join, nearest_line }
 import ./track { Track }
 
 // The first refusal that applies.
@@ -18,7 +18,7 @@ pub spec fn refusal_due(tracks: [Track], brush: Brush, stroke: Stroke) -> Refusa
     return if is_split and tracks.size == 6 { Refusal.too_many_tracks } else { none }
   }
 
-  other = joined_line(tracks, place, stroke) else return none
+  other = find_join(tracks, place, stroke)?.other else return none
   Sides { left, right } = sides_of(track, tracks[other], stroke)
   (before, after) = (first - 11, last + 11)
   is_too_steep = left.from <= before
@@ -41,7 +41,7 @@ pub spec fn is_cut(before: [Track], after: [Track], stroke: Stroke) -> Bool {
 // as they were, and in the same order.
 pub spec fn is_altered(before: [Track], after: [Track], stroke: Stroke) -> Bool {
   place = nearest_line(before, stroke.start()) else return false
-  other = joined_line(before, place, stroke) else place
+  other = find_join(before, place, stroke)?.other else place
   gone = if other == place { before.size } else { max(place, other) }
   after.size == before.size - (if other == place { 0 } else { 1 })
     and sides_of(before[place], before[other], stroke)

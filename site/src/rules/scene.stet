@@ -4,12 +4,12 @@ import ./altering { Sides }
 import ./course { course }
 import ./cutting { pieces }
 import ./grading { is_climbable, lay_track }
-import ./grid { Column, Height, Spot, columns, meter, nearest_height }
+import ./grid { Column, Height, Side, Spot, columns, meter, nearest_height }
 import ./line { Line, sound_line_keeps_clear }
 import ./reworking { is_altered, is_cut, keeps_far_rails, refusal_due }
 import ./site { Site }
 import ./stroke { Stroke, smoothed }
-import ./taking { joined_line, nearest_line }
+import ./taking { find_join, nearest_line }
 import ./track { Track, shortest_track }
 import ./valley { Valley }
 
@@ -107,7 +107,8 @@ spec fn one_gives_way(earlier: Line, later: Line, valley: Valley) -> Bool {
   }
 }
 
-pub fn Scene.paint(edit self, brush: Brush, stroke: Stroke) {
+// Returns what Alter or Cut has made of the line that it took. The other brushes take none.
+pub fn Scene.paint(edit self, brush: Brush, stroke: Stroke) -> ignorable List<Track> {
   claim if fails { self == old self }
 
   // A brush spoils none of the other brushes' work.
@@ -158,9 +159,11 @@ pub fn Scene.paint(edit self, brush: Brush, stroke: Stroke) {
     :track => @add_track(stroke)
     :river => @add_river(stroke)
     :eraser => @erase(stroke)
-    :alter => @alter(stroke)
-    :cut => @cut(stroke)
+    :alter => return [@alter(stroke)]
+    :cut => return @cut(stroke)
   }
+
+  []
 }
 
 spec fn is_rubbed(track: Track, stroke: Stroke) -> Bool {
@@ -204,29 +207,36 @@ fn Scene.take_line(self, stroke: Stroke) -> Size {
   place
 }
 
-fn Scene.alter(edit self, stroke: Stroke) {
+// Returns the altered line, which includes any that it has joined.
+fn Scene.alter(edit self, stroke: Stroke) -> Track {
   place = @take_line(stroke)
-  other = joined_line(@tracks, place, stroke) else place
-  sides = if stroke.finish().column < @tracks[place].from {
+  join = find_join(@tracks, place, stroke)
+  other = join?.other else place
+  sides = if join?.side == Side.left {
     Sides { left: @tracks[other], right: @tracks[place] }
   } else {
     Sides { left: @tracks[place], right: @tracks[other] }
   }
 
   if not sides.can_be_linked(stroke) { fail Refusal.too_steep }
-  @tracks[min(place, other)] = sides.linked(stroke, @valley.eroded())
+  altered = sides.linked(stroke, @valley.eroded())
+  @tracks[min(place, other)] = altered
   if other != place { @tracks.remove(max(place, other)) }
   @is_sample = false
+  altered
 }
 
-fn Scene.cut(edit self, stroke: Stroke) {
+// Returns the pieces that are left of the line.
+fn Scene.cut(edit self, stroke: Stroke) -> List<Track> {
   place = @take_line(stroke)
   (track, first, last) = (@tracks[place], stroke.leftmost(), stroke.rightmost())
   if last < track.from or first >= track.to() { fail Refusal.too_narrow }
-  tracks = @tracks[..place] + pieces(track, first, last) + @tracks[place + 1..]
+  left_over = pieces(track, first, last)
+  tracks = @tracks[..place] + left_over + @tracks[place + 1..]
   if tracks.size > most_tracks { fail Refusal.too_many_tracks }
   @tracks = tracks
   @is_sample = false
+  left_over
 }
 
 fn Scene.add_river(edit self, stroke: Stroke) {

@@ -1,6 +1,6 @@
 // Finds the line that a stroke of Alter or Cut is meant for, and the one that it joins.
 import ./altering { anchors }
-import ./grid { Spot, meter }
+import ./grid { Side, Spot, meter }
 import ./stroke { Stroke }
 import ./track { Track }
 
@@ -28,28 +28,41 @@ pub fn nearest_line(tracks: [Track], spot: Spot) -> Size? {
   nearest(tracks.map(track => some(distance_to_rails(track, spot))))
 }
 
-// The line that Alter joins to the taken one.
-pub fn joined_line(tracks: [Track], taken: Size, stroke: Stroke) -> Size? {
+// The place of the line that Alter joins to the taken one, and the side that it's joined on.
+pub data Join { other: Size, side: Side }
+
+pub fn find_join(tracks: [Track], taken: Size, stroke: Stroke) -> Join? {
   proved require taken < tracks.size
 
+  // Only a stroke that finishes past an end of its line joins another, and it does so at that end.
+  spec is_past = not tracks[taken].crosses(stroke.finish().column)
+  spec way = if stroke.finish().column < tracks[taken].from { Side.left } else { Side.right }
+  claim if result is some(join) { is_past and join.side == way }
+
   // A facing end is always joined, whatever else the stroke finishes on.
-  spec facing = facing_line(tracks, taken, stroke.finish())
-  claim if facing is not none { result == facing }
-  claim if facing is none {
-    match further_line(tracks, taken, stroke.finish()) {
-      some(place) if is_absorbed(tracks[place], tracks[taken], stroke) => result == place
+  spec facing = facing_line(tracks, taken, way, stroke.finish())
+  claim if is_past and facing is not none { result?.other == facing }
+  claim if is_past and facing is none {
+    match further_line(tracks, taken, way, stroke.finish()) {
+      some(place) if is_absorbed(tracks[place], tracks[taken], way, stroke) =>
+        result?.other == place
       else => result is none
     }
   }
 
-  if facing_line(tracks, taken, stroke.finish()) is some(place) { return place }
-  place = try further_line(tracks, taken, stroke.finish())
-  if would_lose_rails(tracks[taken], tracks[place], stroke) { none } else { place }
+  (line, finish) = (tracks[taken], stroke.finish())
+  if line.crosses(finish.column) { return none }
+
+  side: Side = if finish.column < line.from { :left } else { :right }
+  if facing_line(tracks, taken, side, finish) is some(other) { return Join { other, side } }
+  further = try further_line(tracks, taken, side, finish)
+  if would_lose_rails(line, tracks[further], side, stroke) { return none }
+  Join { other: further, side }
 }
 
 // Whatever rails the other line has over 10 m behind the stroke are the taken line's too.
-spec fn is_absorbed(other: Track, taken: Track, stroke: Stroke) -> Bool {
-  if stroke.finish().column < taken.from {
+spec fn is_absorbed(other: Track, taken: Track, side: Side, stroke: Stroke) -> Bool {
+  if side == :left {
     taken.has_rails_of(other, stroke.rightmost() + 11, other.to())
   } else {
     taken.has_rails_of(other, other.from, stroke.leftmost() - 10)
@@ -58,12 +71,11 @@ spec fn is_absorbed(other: Track, taken: Track, stroke: Stroke) -> Bool {
 
 // Behind the stroke, a join has the taken line's rails. The other line may have some there that
 // must stay, and they'd be lost unless they're the very same.
-fn would_lose_rails(taken: Track, other: Track, stroke: Stroke) -> Bool {
-  claim result == not is_absorbed(other, taken, stroke)
+fn would_lose_rails(taken: Track, other: Track, side: Side, stroke: Stroke) -> Bool {
+  claim result == not is_absorbed(other, taken, side, stroke)
 
   (before, after) = anchors(stroke)
-  is_leftward = stroke.finish().column < taken.from
-  (from, to) = if is_leftward { (after, other.to()) } else { (other.from, before + 1) }
+  (from, to) = if side == :left { (after, other.to()) } else { (other.from, before + 1) }
   for column in from..to {
     if not taken.crosses(column) or taken.rail(column) != other.rail(column) { return true }
   }
@@ -71,21 +83,18 @@ fn would_lose_rails(taken: Track, other: Track, stroke: Stroke) -> Bool {
   false
 }
 
-// The other line whose end is nearest to a spot past an end of the taken one, and faces it.
-pub fn facing_line(tracks: [Track], taken: Size, spot: Spot) -> Size? {
-  proved require taken < tracks.size
-
-  spec is_past = not tracks[taken].crosses(spot.column)
-  spec is_leftward = spot.column < tracks[taken].from
+// The other line whose facing end is nearest to a spot on that side of the taken one.
+fn facing_line(tracks: [Track], taken: Size, side: Side, spot: Spot) -> Size? {
+  spec is_leftward = side == :left
   claim if result is some(place) { place < tracks.size }
   claim if result is some(place) {
     distance = to_end(tracks[place], is_leftward, spot)
-    is_past and place != taken and every rival, track in tracks {
+    place != taken and every rival, track in tracks {
       rival == taken or wins(distance, place, to_end(track, is_leftward, spot), rival)
     }
   }
 
-  claim if result is none and is_past {
+  claim if result is none {
     every rival, track in tracks {
       rival == taken or to_end(track, is_leftward, spot) > 1000 * 1000
     }
@@ -96,32 +105,30 @@ pub fn facing_line(tracks: [Track], taken: Size, spot: Spot) -> Size? {
     end - 10 <= spot.column <= end + 10
   }
 
-  if tracks[taken].crosses(spot.column) { return none }
-
   nearest(List.filled_by(tracks.size, place => {
     other = tracks[place]
-    end = if spot.column < tracks[taken].from { other.to() - 1 } else { other.from }
+    end = if side == :left { other.to() - 1 } else { other.from }
     if place == taken { none } else { some(distance_to_meter(other, end, spot)) }
   }))
 }
 
-// Of the lines that reach further that way, the one whose rails are nearest to a spot past an end
-// of the taken one.
-pub fn further_line(tracks: [Track], taken: Size, spot: Spot) -> Size? {
+// Of the lines that reach further to that side than the taken one, the one whose rails are nearest
+// to a spot.
+fn further_line(tracks: [Track], taken: Size, side: Side, spot: Spot) -> Size? {
   proved require taken < tracks.size
 
   claim match result {
     some(place) => place < tracks.size
-      and reaches_further(tracks[place], tracks[taken], spot)
+      and reaches_further(tracks[place], tracks[taken], side)
       and any column in tracks[place].from..tracks[place].to() {
         every rival, track in tracks {
-          not reaches_further(track, tracks[taken], spot) or every other in track.from..track.to() {
+          not reaches_further(track, tracks[taken], side) or every other in track.from..track.to() {
             wins(squared(tracks[place], column, spot), place, squared(track, other, spot), rival)
           }
         }
       }
     none => every track in tracks {
-      not reaches_further(track, tracks[taken], spot)
+      not reaches_further(track, tracks[taken], side)
         or every column in track.from..track.to() { squared(track, column, spot) > 1000 * 1000 }
     }
   }
@@ -131,15 +138,8 @@ pub fn further_line(tracks: [Track], taken: Size, spot: Spot) -> Size? {
   }
 
   line = tracks[taken]
-  if line.crosses(spot.column) { return none }
-
   nearest(tracks.map(other => {
-    is_further = if spot.column < line.from {
-      other.from < line.from
-    } else {
-      other.to() > line.to()
-    }
-
+    is_further = if side == :left { other.from < line.from } else { other.to() > line.to() }
     if is_further { some(distance_to_rails(other, spot)) } else { none }
   }))
 }
@@ -150,10 +150,9 @@ spec fn wins(distance: Int, place: Int, rival_distance: Int, rival: Int) -> Bool
     and (distance < rival_distance or (distance == rival_distance and place >= rival))
 }
 
-// The spot is past an end of the taken line, and so is some of the other.
-spec fn reaches_further(other: Track, taken: Track, spot: Spot) -> Bool {
-  (spot.column < taken.from and other.from < taken.from)
-    or (spot.column >= taken.to() and other.to() > taken.to())
+// Some of the other line is past that end of the taken one.
+spec fn reaches_further(other: Track, taken: Track, side: Side) -> Bool {
+  (side == :left and other.from < taken.from) or (side == :right and other.to() > taken.to())
 }
 
 // A stroke that goes left meets a line's right end.
