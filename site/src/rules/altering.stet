@@ -1,6 +1,6 @@
 // What Alter makes of a line, or of two that it joins.
 import ./grading { eased, is_climbable, laid, shortfall, steepest }
-import ./grid { Height, nearest_height }
+import ./grid { Height, Side, nearest_height }
 import ./stroke { Stroke }
 import ./track { Track, shortest_track }
 import ./valley { Valley }
@@ -85,62 +85,88 @@ fn Sides.wished(self, stroke: Stroke, valley: Valley) -> Track {
   claim stroke.leftmost() < @from() or result.from == max(@from(), stroke.leftmost() - 10)
   claim stroke.rightmost() >= @to() or result.to() == min(@to(), stroke.rightmost() + 11)
 
-  (first, last, profile) = (stroke.leftmost(), stroke.rightmost(), stroke.profile())
-  (before, after) = anchors(stroke)
-  drawn = List.filled_by(profile.size, at => @given_way(profile[at], first + at, before, after))
-  var leftward = @run_out(first, drawn[0], -1, valley)
-  var rightward = @run_out(last, drawn[drawn.size - 1], 1, valley)
-  from = first - leftward.size
+  drawn = @followed(stroke)
+  bounds = @bounds(drawn)
+  (left, right) = @ends(stroke)
+  leftward = left.leveled(left.run_out(drawn[0], valley), bounds)
+  rightward = right.leveled(right.run_out(drawn[drawn.size - 1], valley), bounds)
+  smooth = laid(leftward.reversed() + drawn + rightward)
 
-  // Nothing overshoots both the stroke and the old rails, so a tram stays in the picture.
-  given = drawn + @left.rails + @right.rails
-  (lowest, highest) = (given.min() else drawn[0], given.max() else drawn[0])
-
-  // A line that ends short of an anchor has nothing to ease into, so it keeps its old slope. Where
-  // that would overshoot, it levels off before it's smoothed, which leaves no corner.
-  (eases_left, eases_right) = (@left.crosses(before), @right.crosses(after))
-  if not eases_left {
-    leftward = leftward.map(height => height.clamp(lowest, highest))
-  }
-
-  if not eases_right {
-    rightward = rightward.map(height => height.clamp(lowest, highest))
-  }
-
-  var rails = laid(leftward.reversed() + drawn + rightward)
-  for at in 0..rails.size {
-    column = from + at
-    var height = Int(rails[at])
-    if eases_left and column < first { height = faded(height, @left, column, first - column) }
-    if eases_right and column > last { height = faded(height, @right, column, column - last) }
-    rails[at] = height.clamp(lowest, highest)
-  }
+  from = left.column - leftward.size
+  rails = List.filled_by(smooth.size, at => {
+    end = if at < leftward.size { left } else { right }
+    bounds.hold(end.faded(smooth[at], from + at))
+  })
 
   Track { from, rails: eased_outward(rails, leftward.size) }
 }
 
-// The heights that the stroke is smoothed with beyond one of its ends, going in the given
-// direction. Past the end of the line, it's carried on as a new track is. Otherwise it runs on
-// parallel to the old rails, which rounds the corner between the two without pulling the stroke
-// toward them.
-fn Sides.run_out(self, end: Int, height: Height, direction: Int, valley: Valley) -> List<Height> {
-  track = if direction < 0 { @left } else { @right }
-  beyond = if direction < 0 { end - @from() } else { @to() - 1 - end }
-  if beyond < 0 {
-    return List.filled(shortfall(valley, end, height, direction), height)
+// The stroke's heights, wherever a tram could reach them from the rails that must stay.
+fn Sides.followed(self, stroke: Stroke) -> List<Height> {
+  (first, profile) = (stroke.leftmost(), stroke.profile())
+  (before, after) = anchors(stroke)
+  List.filled_by(profile.size, at => @given_way(profile[at], first + at, before, after))
+}
+
+// Nothing overshoots both the stroke and the old rails, so a tram stays in the picture.
+data Bounds { lowest: Height, highest: Height }
+
+fn Sides.bounds(self, drawn: [Height]) -> Bounds {
+  given = drawn + @left.rails + @right.rails
+  Bounds { lowest: given.min() else drawn[0], highest: given.max() else drawn[0] }
+}
+
+fn Bounds.hold(self, height: Int) -> Height { height.clamp(@lowest, @highest) }
+
+// One end of a stroke, and the old rails on that side of it.
+data End {
+  side: Side,
+  column: Int,
+  track: Track,
+  anchor: Int,
+  beyond: Int,  // How far the old rails run on. It's negative if the stroke went past their end.
+}
+
+fn Sides.ends(self, stroke: Stroke) -> (End, End) {
+  (first, last) = (stroke.leftmost(), stroke.rightmost())
+  (before, after) = anchors(stroke)
+  (
+    End { side: :left, column: first, track: @left, anchor: before, beyond: first - @from() },
+    End { side: :right, column: last, track: @right, anchor: after, beyond: @to() - 1 - last },
+  )
+}
+
+// A line that ends short of its anchor has nothing to ease into, so it keeps its old slope.
+fn End.eases(self) -> Bool { @track.crosses(@anchor) }
+
+// The heights that the stroke is smoothed with beyond this end, going outward. Past the end of the
+// line, it's carried on as a new track is. Otherwise it runs on parallel to the old rails, which
+// rounds the corner between the two without pulling the stroke toward them.
+fn End.run_out(self, height: Height, valley: Valley) -> List<Height> {
+  if @beyond < 0 {
+    return List.filled(shortfall(valley, @column, height, @side.step), height)
   }
 
-  lift = height - projected(track, end)
-  List.filled_by(min(beyond, easing_columns), step => {
-    nearest_height(projected(track, end + direction * (step + 1)) + lift)
+  lift = height - projected(@track, @column)
+  List.filled_by(min(@beyond, easing_columns), at => {
+    nearest_height(projected(@track, @column + @side.step * (at + 1)) + lift)
   })
 }
 
-// Brings a height toward the old rails in an S curve, as its distance from the stroke grows.
-fn faded(height: Int, track: Track, column: Int, distance: Int) -> Int {
+// Where a line's old slope would overshoot, it levels off before it's smoothed, which leaves no
+// corner.
+fn End.leveled(self, take run_out: List<Height>, bounds: Bounds) -> List<Height> {
+  if @eases() { run_out } else { run_out.map(height => bounds.hold(height)) }
+}
+
+// Brings a height toward the old rails in an S curve, as its distance beyond this end grows.
+fn End.faded(self, height: Int, column: Int) -> Int {
+  distance = (column - @column) * @side.step
+  if distance <= 0 or not @eases() { return height }
+
   whole = easing_columns + 1
   share = distance * distance * (3 * whole - 2 * distance)
-  height + (projected(track, column) - height) * share / (whole * whole * whole)
+  height + (projected(@track, column) - height) * share / (whole * whole * whole)
 }
 
 // The height of the old rails. Past an end they keep their slope, so a gap is filled with no dip.
