@@ -89,7 +89,7 @@ fn reopen(drawing: Scene, before: Version) {
 // In the middle of a stroke, Undo takes back only that stroke.
 fn step_back(before: Version) {
   var version = copy before
-  if studio.gesture is none and @history.undo(edit version) {
+  if not studio.is_brush_down and @history.undo(edit version) {
     save(version.scene, before.origin)
     @origin = version.origin
   }

@@ -12,7 +12,7 @@ const scrolling_keys: List<Text> = [
 pub var held_height: F64? = none
 
 task hold_the_page {
-  run while studio.gesture is not none
+  run while studio.is_brush_down
 
   @held_height = page.rect("main")?.height
   on_exit(() => @held_height = none)
@@ -30,7 +30,7 @@ task hold_the_page {
     studio.abandon_stroke()
   })
 
-  await until studio.gesture is none
+  await until not studio.is_brush_down
 }
 
 // Tab scrolls to the next control. It's left to the keyboard's brush, whose stroke it drops.

@@ -34,7 +34,7 @@ pub view Plate(on.aim: Spot) {
       for i, line in preview.plan.lines key i { <Tram line={line}/> }
     </Sheet>
     <Sheet><Layers layers={@built.foreground}/></Sheet>
-    <div class="mist" class.thin={studio.gesture is not none}>
+    <div class="mist" class.thin={studio.is_brush_down}>
       <Sheet><Layers layers={@mist}/></Sheet>
     </div>
     <Sheet><Layers layers={@built.above_mist}/></Sheet>

@@ -20,7 +20,7 @@ var zoom = Zoom.new()
 var held_zoom = Zoom.new()
 
 task hold_the_view {
-  run while studio.gesture is not none
+  run while studio.is_brush_down
 
   @held_zoom = @zoom
   loop {

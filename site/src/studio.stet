@@ -1,28 +1,32 @@
 // The tool in hand, and the stroke that's under way.
-import ./rules/frame { Frame, Position }
+import ./drag { Drag }
+import ./measuring { Pixel }
 import ./rules/grid { Spot }
 import ./rules/scene { Brush }
 import ./rules/stroke { Stroke }
 import ./traffic
 
-// No real pointer has this id.
-pub const keyboard = -2
+pub data Gesture { brush: Brush, stroke: Stroke }
 
-// `pointer` says whose stroke it is, so that a second finger can't bend it or end it.
-pub data Gesture { pointer: Int, brush: Brush, stroke: Stroke }
+// A brush that's down, and the drag that holds it. With no drag, it's the keyboard's.
+data Grip { gesture: Gesture, drag: Drag? }
 
 // With no brush, dragging moves the view.
 pub var brush: Brush? = Brush.track
-pub var gesture: Gesture? = none
 pub var is_riding = false
-pub live is_dragging = @gesture is some(held) and held.pointer != keyboard
+
+var grip: Grip? = none
+pub live gesture = @grip?.gesture
+pub live drag = @grip?.drag
+pub live is_brush_down = @grip is not none
+pub live is_dragging = @drag is not none
 
 // Engraving the plate takes longer than a frame. So the pencil line follows every move, and the
 // engraving catches up with it after a pause, which leaves time to hear the pointer.
 pub var engraved_gesture: Gesture? = none
 
 task follow_the_brush {
-  run while @gesture is not none
+  run while @is_brush_down
 
   loop {
     await sleep(40ms)
@@ -42,22 +46,27 @@ pub fn ride_along() {
   if not traffic.is_running { traffic.start_or_stop() }
 }
 
-pub fn begin_stroke(pointer: Int, spot: Spot) {
-  if @gesture is some(held) and held.pointer != pointer { return }
-  @gesture = @brush.map(chosen => Gesture { pointer, brush: chosen, stroke: Stroke(spot) })
+pub fn begin_stroke(spot: Spot) {
+  chosen = @brush else return
+  @grip = Grip { gesture: Gesture { brush: chosen, stroke: Stroke(spot) }, drag: none }
 }
 
-pub fn extend_stroke(pointer: Int, spot: Spot) {
-  if @gesture?.pointer != pointer { return }
-  if edit @gesture is some(held) { held.stroke.extend_to(spot) }
+pub fn extend_stroke(spot: Spot) {
+  if edit @grip is some(held) { held.gesture.stroke.extend_to(spot) }
 }
 
-pub fn drag_stroke(pointer: Int, frame: Frame, from: Position, to: Position) {
-  if @gesture?.pointer != pointer { return }
-  if edit @gesture is some(held) { frame.trace(edit held.stroke, held.brush, from, to) }
+pub fn begin_drag(take drag: Drag) {
+  chosen = @brush else return
+  @grip = Grip { gesture: Gesture { brush: chosen, stroke: Stroke(drag.spot(chosen)) }, drag }
+}
+
+pub fn drag_to(pixel: Pixel) {
+  if edit @grip is some(held) and edit held.drag is some(drag) {
+    drag.move_to(pixel, held.gesture.brush, edit held.gesture.stroke)
+  }
 }
 
 pub fn abandon_stroke() {
-  @gesture = none
+  @grip = none
   @engraved_gesture = none
 }
