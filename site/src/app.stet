@@ -2,6 +2,7 @@ import widgets/shortcuts
 import widgets/toasts
 import ./easel
 import ./keys
+import ./plate { Plate }
 import ./preview
 import ./report { Report }
 import ./rules/figures
@@ -23,7 +24,7 @@ view Page() {
         <Tools/>
       </header>
       <figure>
-        <div class="frame"><Spyglass/></div>
+        <div class="frame"><Spyglass><Plate/></Spyglass></div>
         <figcaption>{figures.caption(preview.plan)}</figcaption>
       </figure>
       <Actions/>

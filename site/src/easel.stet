@@ -1,6 +1,9 @@
-// Holds the page still while a brush is down, since a plate that moved would bend the stroke.
+// Holds the page and the zoom still while a brush is down, since a moving plate would bend strokes.
 import browser
 import page
+import extra/zoomable { Zoom }
+import ./rules/grid { Spot }
+import ./spyglass
 import ./studio
 
 const scrolling_keys: List<Text> = [
@@ -36,4 +39,41 @@ task hold_the_page {
 // Tab scrolls to the next control. It's left to the keyboard's brush, whose stroke it drops.
 fn would_scroll(key: Str) -> Bool {
   scrolling_keys.has(key) or (key == "Tab" and studio.is_dragging)
+}
+
+var held_zoom = Zoom.new()
+
+task hold_the_view {
+  run while studio.is_brush_down
+
+  @held_zoom = spyglass.zoom
+  loop {
+    await until spyglass.zoom != @held_zoom
+    spyglass.return_to(@held_zoom)
+  }
+}
+
+// While a brush is down, the view changes only to keep the keyboard's brush in sight.
+pub fn keep_in_sight(spot: Spot) {
+  if studio.is_dragging { return }
+
+  spyglass.bring_into_view(spot)
+  @held_zoom = spyglass.zoom
+}
+
+// A change of view takes a moment to glide into place, and a drag may begin before it has.
+task pause_a_glide {
+  run while studio.is_dragging
+
+  picture = document.query_selector(".zoomable-picture") else panic("the plate is on the page")
+  glides = picture.get_animations()
+  for glide in glides {
+    glide.pause()
+
+    // A pause would wait for the next frame, unless it's given a time.
+    if glide.current_time?.as_number() is some(time) { glide.current_time = time }
+  }
+
+  on_exit(() => for glide in glides { glide.play() })
+  await until not studio.is_dragging
 }

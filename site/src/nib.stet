@@ -1,5 +1,6 @@
 // The keyboard's brush, which the arrows move and Space lowers or lifts.
 import ./changes
+import ./easel
 import ./rules/frame { drawable_height }
 import ./rules/grid { Spot, meter, nearest_column }
 import ./studio
@@ -8,9 +9,8 @@ pub var spot = Spot { column: 20, height: 100 * meter }
 
 live is_down = studio.is_brush_down and not studio.is_dragging
 
-// Returns whether the key was one of the brush's.
-pub fn steer(event: KeyEvent) -> Bool {
-  if studio.brush is none or event.ctrl or event.alt or event.meta { return false }
+pub fn steer(event: KeyEvent) {
+  if studio.brush is none or event.ctrl or event.alt or event.meta { return }
   (across, up) = if event.shift { (1, meter / 4) } else { (5, 2 * meter) }
   match event.key {
     "ArrowLeft" => move_by(-across, 0)
@@ -18,12 +18,17 @@ pub fn steer(event: KeyEvent) -> Bool {
     "ArrowUp" => move_by(0, up)
     "ArrowDown" => move_by(0, -up)
     " " => if not event.repeat { lower_or_lift() }
-    else => return false
+    else => return
   }
 
+  show()
   event.prevent_default()
   event.stop_propagation()
-  true
+}
+
+// Moves a magnified view to where the brush is.
+pub fn show() {
+  if studio.brush is not none { easel.keep_in_sight(@spot) }
 }
 
 // This leaves a pointer's stroke alone.

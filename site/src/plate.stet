@@ -6,7 +6,7 @@ import ./engraving/sky { backdrop, valley_mist }
 import ./engraving/tram
 import ./engraving/works { Works }
 import ./preview
-import ./rules/grid { Spot, sky_height }
+import ./rules/grid { sky_height }
 import ./rules/line { Line }
 import ./studio
 import ./surface { Surface }
@@ -21,7 +21,7 @@ live car = tram.car()
 live mist = valley_mist() + preview.plan.lines.flat_map(line => tram.mist(line))
 
 // Each sheet is an <svg> of its own, so that the browser repaints only the ones that change.
-pub view Plate(on.aim: Spot) {
+pub view Plate() {
   <div class="plate" class.still={not traffic.is_running}>
     <Sheet><Layers layers={backdrop()}/></Sheet>
     <Sheet>
@@ -39,7 +39,7 @@ pub view Plate(on.aim: Spot) {
     </div>
     <Sheet><Layers layers={@built.above_mist}/></Sheet>
     <Sheet><Signboards boards={@boards}/></Sheet>
-    <Surface on.aim={on.aim(value)}/>
+    <Surface/>
   </div>
 }
 

@@ -1,9 +1,7 @@
 // Zooms in on the plate, either by hand or by following the highest-numbered line's tram.
-import browser
 import extra/zoomable { Zoom, Zoomable }
 import ./changes
 import ./engraving/tram { placement }
-import ./plate { Plate }
 import ./preview
 import ./rules/grid { Spot, columns, meter, sky_height }
 import ./studio
@@ -14,37 +12,9 @@ const riding_scale = 3.0
 // The tram sits above the middle of the view, to show the arches under it.
 const look_down = 7 * meter
 
-var zoom = Zoom.new()
+pub var zoom = Zoom.new()
 
-// While a brush is down, the view changes only to keep the keyboard's brush in sight.
-var held_zoom = Zoom.new()
-
-task hold_the_view {
-  run while studio.is_brush_down
-
-  @held_zoom = @zoom
-  loop {
-    await until @zoom != @held_zoom
-    @zoom = @held_zoom
-  }
-}
-
-// A change of view takes a moment to glide into place, and a drag may begin before it has.
-task pause_a_glide {
-  run while studio.is_dragging
-
-  picture = document.query_selector(".zoomable-picture") else panic("the plate is on the page")
-  glides = picture.get_animations()
-  for glide in glides {
-    glide.pause()
-
-    // A pause would wait for the next frame, unless it's given a time.
-    if glide.current_time?.as_number() is some(time) { glide.current_time = time }
-  }
-
-  on_exit(() => for glide in glides { glide.play() })
-  await until not studio.is_dragging
-}
+pub fn return_to(earlier: Zoom) { @zoom = earlier }
 
 task end_a_ride_with_no_tram {
   run while studio.is_riding and changes.finished.tracks.is_empty()
@@ -74,13 +44,10 @@ task step_off {
 }
 
 // Moves the view just far enough to have this spot in the middle four fifths of it.
-fn bring_into_view(spot: Spot) {
-  if studio.is_dragging { return }
-
+pub fn bring_into_view(spot: Spot) {
   (x, y) = (F64(spot.column) / F64(columns), 1.0 - F64(spot.height) / F64(sky_height))
   slack = 0.4 / @zoom.scale
   look_at(@zoom.x.clamp(x - slack, x + slack), @zoom.y.clamp(y - slack, y + slack))
-  @held_zoom = @zoom
 }
 
 // The point is given in shares of the plate, from its top left. The view stops at the plate's edge.
@@ -90,8 +57,6 @@ fn look_at(x: F64, y: F64) {
     Zoom.new(scale: @zoom.scale, x: x.clamp(margin, 1.0 - margin), y: y.clamp(margin, 1.0 - margin))
 }
 
-pub view Spyglass() {
-  <Zoomable label="The valley" zoom={edit @zoom} most={6.0}>
-    <Plate on.aim={bring_into_view(value)}/>
-  </Zoomable>
+pub view Spyglass(children: view()) {
+  <Zoomable label="The valley" zoom={edit @zoom} most={6.0}>children()</Zoomable>
 }

@@ -3,11 +3,9 @@ import ./engraving/pen { view_box }
 import ./nib
 import ./pencil { Guides }
 import ./pointer
-import ./rules/grid { Spot }
 import ./studio
 
-// `on.aim` tells where the keyboard's brush is, whenever that needs to be seen.
-pub view Surface(on.aim: Spot) {
+pub view Surface() {
   <svg
     class="surface"
     class.drawing={studio.brush is not none}
@@ -19,8 +17,8 @@ pub view Surface(on.aim: Spot) {
     on.pointermove={pointer.follow(event)}
     on.pointerup={pointer.lift(event.id)}
     on.pointercancel={pointer.lose(event.id)}
-    on.keydown={if nib.steer(event) { on.aim(nib.spot) }}
-    on.keyup={if event.key == "Tab" and studio.brush is not none { on.aim(nib.spot) }}
+    on.keydown={nib.steer(event)}
+    on.keyup={if event.key == "Tab" { nib.show() }}
     on.blur={nib.abandon_stroke()}
   >
     <Guides/>
