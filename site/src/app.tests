@@ -1,6 +1,6 @@
 import test_tabs { BrowserTab, css, open_blank_tab, open_tab, wait }
 import ./hand { draw, move_to, open_blank_plate, start_drawing, surface }
-import ./readback { marks, number, rings }
+import ./readback { edges, marks, number, rings }
 
 with test_tabs
 
@@ -22,10 +22,6 @@ test "each arch that's drawn has one keystone, with as many stones on its left a
   }
 }
 
-fn extents(tab: BrowserTab, ink: Str) -> List<(F64, F64)> {
-  marks(tab, ink).map(mark => (mark.left, mark.right))
-}
-
 fn piers(tab: BrowserTab) -> List<F64> { marks(tab, "pilaster").map(mark => mark.middle().round()) }
 
 test "arches grow behind the brush, and stay when it's lifted" {
@@ -45,7 +41,7 @@ test "a new river moves the piers out of its way, and rubbing it out brings them
   before = piers(tab)
   expect before.any(x => 97.0 < x < 143.0)
   draw(tab, "River", [(100, 14), (139, 14)])
-  expect extents(tab, "girder") == [(97.0, 143.0)]
+  expect edges(marks(tab, "girder")) == [(97.0, 143.0)]
   expect not piers(tab).any(x => 97.0 < x < 143.0)
   draw(tab, "Rub out", [(120, 10)])
   expect piers(tab) == before and marks(tab, "water").is_empty()
@@ -54,10 +50,10 @@ test "a new river moves the piers out of its way, and rubbing it out brings them
 test "a hill that's drawn over a track makes a tunnel" {
   tab = open_blank_plate()
   draw(tab, "Track", [(2, 17), (237, 17)])
-  expect extents(tab, "bank") == [(0.0, 240.0)]
+  expect edges(marks(tab, "bank")) == [(0.0, 240.0)]
   draw(tab, "Ground", [(100, 70), (139, 70)])
-  expect extents(tab, "bore") == [(87.0, 153.0)]
-  expect extents(tab, "bank") == [(0.0, 87.0), (153.0, 240.0)]
+  expect edges(marks(tab, "bore")) == [(87.0, 153.0)]
+  expect edges(marks(tab, "bank")) == [(0.0, 87.0), (153.0, 240.0)]
 }
 
 test "a higher line steps over a lower one, whichever is drawn first" {
@@ -65,7 +61,7 @@ test "a higher line steps over a lower one, whichever is drawn first" {
   tab = open_blank_plate()
   (low, high) = ([(100, 30), (139, 30)], [(2, 80), (237, 80)])
   for points in each([low, high], [high, low]) { draw(tab, "Track", points) }
-  expect extents(tab, "girder") == [(97.0, 143.0)]
+  expect edges(marks(tab, "girder")) == [(97.0, 143.0)]
 }
 
 test "the first track replaces the sample, and a second one over it hangs from balloons" {
@@ -73,8 +69,8 @@ test "the first track replaces the sample, and a second one over it hangs from b
   draw(tab, "Track", [(2, 100), (237, 100)])
   expect tab.count(css(".tram")) == 1 and marks(tab, "girder").is_empty()
   draw(tab, "Track", [(40, 115), (80, 115)])
-  expect tab.count(css(".tram")) == 2 and extents(tab, "girder") == [(40.0, 81.0)]
-  expect extents(tab, "tether") == [(40.0, 40.0), (81.0, 81.0)]
+  expect tab.count(css(".tram")) == 2 and edges(marks(tab, "girder")) == [(40.0, 81.0)]
+  expect edges(marks(tab, "tether")) == [(40.0, 40.0), (81.0, 81.0)]
 }
 
 test "Undo and Redo step through strokes and new plates" {

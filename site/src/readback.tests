@@ -49,6 +49,9 @@ fn read_mark(outline: Str) -> Mark {
   mark
 }
 
+// The left and the right edge of each.
+pub fn edges(found: [Mark]) -> List<(F64, F64)> { found.map(mark => (mark.left, mark.right)) }
+
 // The stones of one arch, from left to right.
 pub data Ring { left: List<Mark>, keystone: Mark, right: List<Mark> }
 

@@ -1,11 +1,10 @@
-import ../readback { marks_in }
 import ../rules/figures { caption }
 import ../rules/presets { Preset }
 import ../rules/scene { Plan }
 import ./ink { Ink }
 import ./noise { whole }
+import ./picture { Picture, drawn, grazed, lone_tunnels, marks_on, tunnels }
 import ./works { Works }
-import ./picture { Picture, drawn, grazed, lone_tunnels, tunnels }
 
 // A picture tells inks apart by their colors, so all ironwork is read back as a girder.
 const iron = Ink.girder
@@ -96,13 +95,11 @@ test "a tunnel has no stone in a river's columns, and has an iron roof and floor
   for plan in lone_tunnels(grazed(each(0..200))) {
     built = Works(plan)
     layers = built.buried + built.foreground + built.above_mist
-    stones = layers.filter(layer => layer.ink == :dressed).flat_map(layer => marks_in(layer.path))
-    for stone in stones {
+    for stone in marks_on(layers, :dressed) {
       expect not is_wet(plan, whole(stone.left), whole(stone.right.ceil()))
     }
 
-    plates =
-      layers.filter(layer => layer.ink.fill == iron.fill).flat_map(layer => marks_in(layer.path))
+    plates = Ink.all.filter(ink => ink.fill == iron.fill).flat_map(ink => marks_on(layers, ink))
     (track, tunnel) = tunnels(plan)[0]
     for column in tunnel.from + 1..tunnel.to - 1 {
       x = F64(column) + 0.5

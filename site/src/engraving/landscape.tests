@@ -1,8 +1,9 @@
 import random
-import ../readback { Mark, marks_in }
+import ../readback { Mark }
 import ../rules/scene { Refusal, Scene }
 import ../rules/sites { rough_site }
-import ../rules/stroke { Stroke }
+import ../rules/sketches { sketch }
+import ./picture { marks_on }
 
 // The banks have a corner at each step, but the surface is one long edge, from the last to the
 // first.
@@ -17,13 +18,12 @@ test "the eraser takes just the rivers that are engraved within 3 m of it" {
   set_time_limit(120s)
   seed = each(0..30)
   scene = Scene(rough_site(seed).valley)
-  water = landscape(scene.plan().valley).filter(layer => layer.ink == :water)
-  outlines = water.flat_map(layer => marks_in(layer.path))
+  outlines = marks_on(landscape(scene.plan().valley), :water)
   var rng = random.new(seed)
   for _ in 0..200 {
     (column, height) = (rng.below(240), rng.below(70))
     var rubbed = copy scene
-    rubbed.paint(:eraser, Stroke.through([(column, height)])) catch Refusal(_) {}
+    sketch(edit rubbed, :eraser, [(column, height)]) catch Refusal(_) {}
 
     // A path is rounded to the centimeter.
     (x, y) = (F64(column) + 0.5, F64(height))

@@ -1,11 +1,11 @@
-import ../readback { Mark, marks_in }
+import ../readback { Mark }
 import ../rules/course { ground_at }
 import ../rules/figures { entries }
 import ../rules/scene { Plan }
 import ./deck { rail_at }
 import ./ink { Ink }
 import ./noise { whole }
-import ./picture { Picture, drawn, grazed, lone_tunnels, tunnels }
+import ./picture { Picture, drawn, grazed, lone_tunnels, marks_on, tunnels }
 import ./works { Works }
 
 fn is_earth(ink: Ink) -> Bool { ink is :earth | :earth_shade }
@@ -99,8 +99,7 @@ test "the dry part of every tunnel under 4 m long is bare rock, and no longer tu
   set_time_limit(120s)
   for plan in lone_tunnels(grazed(each(0..200))) {
     (track, tunnel) = tunnels(plan)[0]
-    built = Works(plan)
-    rocks = built.mounds.filter(layer => layer.ink == :rock).flat_map(layer => marks_in(layer.path))
+    rocks = marks_on(Works(plan).mounds, :rock)
     if tunnel.to - tunnel.from >= 4 {
       expect rocks.is_empty()
       continue

@@ -4,9 +4,10 @@ import ../readback { Mark, marks_in }
 import ../rules/line { Line, Stretch }
 import ../rules/presets { Preset }
 import ../rules/scene { Brush, Plan }
-import ../rules/stroke { Stroke }
+import ../rules/sketches { sketch }
 import ../rules/track { Track }
 import ./ink { Ink }
+import ./pen { Layer }
 import ./print { print }
 
 // Every mark but the trams', from the back to the front.
@@ -53,10 +54,15 @@ pub fn Picture.showing_at(self, x: F64, y: F64) -> List<Ink> {
   showing
 }
 
+// The marks of one ink, in some layers that haven't been printed.
+pub fn marks_on(layers: [Layer], ink: Ink) -> List<Mark> {
+  layers.filter(layer => layer.ink == ink).flat_map(layer => marks_in(layer.path))
+}
+
 // The plan for some strokes on a blank plate.
 pub fn drawn(strokes: [(Brush, List<(Int, Int)>)]) -> Plan {
   var scene = Preset.blank.scene()
-  for (brush, points) in strokes { scene.paint(brush, Stroke.through(points)) }
+  for (brush, points) in strokes { sketch(edit scene, brush, points) }
   scene.plan()
 }
 

@@ -1,7 +1,6 @@
-import ../readback { marks_in }
 import ../rules/presets { Preset }
 import ../rules/sites { over_plain }
-import ./picture { grazed }
+import ./picture { grazed, marks_on }
 
 test "steam trails behind the tram, and stops in a tunnel" {
   line = Preset.gorge.scene().plan().lines[0]
@@ -25,7 +24,7 @@ test "the mist lies at the lower end" {
 
 test "every tram that comes into the open passes through its mist" {
   for line in grazed(each(0..60)).lines {
-    clouds = mist(line).filter(layer => layer.ink == :cloud).flat_map(layer => marks_in(layer.path))
+    clouds = marks_on(mist(line), :cloud)
     var is_open = false, is_misty = false
     for column in line.track.from..line.track.to() {
       if line.is_underground(column) { continue }

@@ -1,28 +1,22 @@
 import random
-import ../readback { Mark, marks_in, rings }
+import ../readback { edges, marks_in, rings }
 import ../rules/grid { Spot }
 import ../rules/line { Line }
-import ../rules/sites { rough_site, shared_site, tight_site }
-import ../rules/scene { Brush, Refusal }
-import ../rules/stroke { Stroke }
-import ./print { print }
 import ../rules/presets { Preset }
-import ./ink { Ink }
+import ../rules/scene { Brush, Refusal }
+import ../rules/sites { rough_site, shared_site, tight_site }
+import ../rules/sketches { sketch }
+import ../rules/stroke { Stroke }
 import ./noise { whole }
 import ./pen { meters }
-
-fn count(layers: [Layer], ink: Ink) -> Int {
-  layers.filter(layer => layer.ink == ink).sum(layer => layer.path.bytes.count(byte => byte == 'M'))
-}
+import ./picture { drawn, marks_on }
+import ./print { print }
 
 test "the estuary has one girder, and the line through the peaks has two tunnels" {
   (estuary, peaks) = (Works(Preset.estuary.scene().plan()), Works(Preset.peaks.scene().plan()))
-  expect (count(estuary.foreground, :girder), count(estuary.buried, :bore)) == (1, 0)
-  expect (count(peaks.foreground, :girder), count(peaks.buried, :bore)) == (0, 2)
-}
-
-fn marks(layers: [Layer], ink: Ink) -> List<Mark> {
-  layers.filter(layer => layer.ink == ink).flat_map(layer => marks_in(layer.path))
+  expect (marks_on(estuary.foreground, :girder).size, marks_on(estuary.buried, :bore).size)
+    == (1, 0)
+  expect (marks_on(peaks.foreground, :girder).size, marks_on(peaks.buried, :bore).size) == (0, 2)
 }
 
 test "any scribbles can be engraved, and each arch has the shape and the stones that were planned" {
@@ -30,11 +24,11 @@ test "any scribbles can be engraved, and each arch has the shape and the stones 
   plan = scribbled(each(0..40))
   standing = Works(plan).standing
   bays = plan.lines.flat_map(line => line.bridges()).flat_map(bridge => bridge.bays)
-  var drawn = rings(marks(standing, :keystone), marks(standing, :ring_stone))
-  expect drawn.size == bays.sum(bay => bay.arches().size)
+  var engraved = rings(marks_on(standing, :keystone), marks_on(standing, :ring_stone))
+  expect engraved.size == bays.sum(bay => bay.arches().size)
   for bay in bays {
     for arch in bay.arches() {
-      ring = drawn.remove(0)
+      ring = engraved.remove(0)
       expect ring.is_balanced() and ring.left.size + 1 + ring.right.size == arch.stones
 
       // A path is rounded to the centimeter.
@@ -49,28 +43,26 @@ test "any scribbles can be engraved, and each arch has the shape and the stones 
   expect print(plan, 5.0).contains("</svg>")
 }
 
-fn extents(layers: [Layer], ink: Ink) -> List<(F64, F64)> {
-  marks(layers, ink).map(mark => (mark.left, mark.right))
-}
-
 test "each tunnel, embankment, girder, balloon and pier is engraved where it was planned" {
   plan = scribbled(each(0..40))
   built = Works(plan)
   stretches = plan.lines.flat_map(line => line.stretches)
   tunnels = stretches.filter(stretch => stretch.work is :tunnel)
   banks = stretches.filter(stretch => stretch.work is :embankment)
-  expect extents(built.buried, :bore) == tunnels.map(tunnel => (F64(tunnel.from), F64(tunnel.to)))
-  expect extents(built.standing, :bank) == banks.map(bank => (F64(bank.from), F64(bank.to)))
+  expect edges(marks_on(built.buried, :bore))
+    == tunnels.map(tunnel => (F64(tunnel.from), F64(tunnel.to)))
+  expect edges(marks_on(built.standing, :bank)) == banks.map(bank => (F64(bank.from), F64(bank.to)))
 
   bridges = plan.lines.flat_map(line => line.bridges())
   girders = bridges.flat_map(bridge => bridge.bays).filter(bay => bay.form is :girder)
   balloons = bridges.flat_map(bridge => bridge.balloons)
-  expect extents(built.foreground, :girder) == girders.map(bay => (F64(bay.from), F64(bay.to)))
-  expect extents(built.foreground + built.above_mist, :tether).sorted()
+  expect edges(marks_on(built.foreground, :girder))
+    == girders.map(bay => (F64(bay.from), F64(bay.to)))
+  expect edges(marks_on(built.foreground + built.above_mist, :tether)).sorted()
     == balloons.sorted().map(post => (F64(post), F64(post)))
 
   piers = bridges.flat_map(bridge => bridge.piers).map(post => F64(post))
-  pilasters = marks(built.standing, :pilaster).map(mark => mark.middle().round())
+  pilasters = marks_on(built.standing, :pilaster).map(mark => mark.middle().round())
   expect piers.all(x => pilasters.has(x)) and pilasters.all(x => piers.has(x))
 }
 
@@ -98,21 +90,19 @@ test "no stone is engraved in the water or in a lower tram's way" {
 }
 
 test "a low arch keeps its feet out of the stream that it crosses" {
-  var scene = Preset.blank.scene()
-  scene.paint(:river, Stroke.through([(100, 14), (107, 14)]))
-  scene.paint(:track, Stroke.through([(80, 18), (129, 18)]))
-  (standing, water) = (Works(scene.plan()).standing, 13.5)
-  expect count(standing, :keystone) == 1
-  for stone in marks(standing, :ring_stone) + marks(standing, :dressed) {
+  plan = drawn([(:river, [(100, 14), (107, 14)]), (:track, [(80, 18), (129, 18)])])
+  (standing, water) = (Works(plan).standing, 13.5)
+  expect marks_on(standing, :keystone).size == 1
+  for stone in marks_on(standing, :ring_stone) + marks_on(standing, :dressed) {
     expect stone.bottom > water
   }
 }
 
 test "of two girders at one height, the earlier gives up its bow to the later" {
   var scene = Preset.blank.scene()
-  scene.paint(:river, Stroke.through([(60, 14), (159, 14)]))
-  for _ in 0..2 { scene.paint(:track, Stroke.through([(70, 40), (149, 40)])) }
-  chords = marks(Works(scene.plan()).foreground, :chord)
+  sketch(edit scene, :river, [(60, 14), (159, 14)])
+  for _ in 0..2 { sketch(edit scene, :track, [(70, 40), (149, 40)]) }
+  chords = marks_on(Works(scene.plan()).foreground, :chord)
   expect chords.map(chord => chord.top.round()) == [45.0, 52.0]
 }
 

@@ -1,7 +1,7 @@
 import ./figures { caption }
 import ./presets { Preset }
 import ./scene { Refusal, Scene }
-import ./sketches { extents, is_level, level_lines, sketch }
+import ./sketches { is_level, level_lines, sketch, starts_and_lengths }
 
 test "a line grows across a gap of 10 m, and is carried on to the edge" {
   var scene = level_lines([(0, 120, 60)])
@@ -18,15 +18,15 @@ test "a grown end is carried on to a hill, and no other end is" {
   sketch(edit scene, :cut, [(235, 40), (239, 40)])
   sketch(edit scene, :ground, [(0, 80), (39, 80)])
   sketch(edit scene, :alter, [(200, 40), (234, 40)])
-  expect extents(scene) == [(101, 134)]
+  expect starts_and_lengths(scene) == [(101, 134)]
   sketch(edit scene, :alter, [(91, 40), (55, 40)])
-  expect extents(scene) == [(48, 187)] and is_level(scene.tracks[0], 48, 234, 40)
+  expect starts_and_lengths(scene) == [(48, 187)] and is_level(scene.tracks[0], 48, 234, 40)
 }
 
 test "the rails follow a stroke, and stay as they were 10 m beyond it" {
   var scene = level_lines([(0, 239, 60)])
   sketch(edit scene, :alter, [(60, 60), (120, 80), (180, 60)])
-  expect extents(scene) == [(0, 240)] and not caption(scene.plan()).contains("iron")
+  expect starts_and_lengths(scene) == [(0, 240)] and not caption(scene.plan()).contains("iron")
   track = scene.tracks[0]
   expect is_level(track, 0, 49, 60) and is_level(track, 191, 239, 60)
   expect 7700 <= track.rail(120) <= 8000
@@ -86,7 +86,7 @@ test "rails that turn back from a climbing stroke do so over a rounded summit" {
 test "near the end of a line, no rails must stay, so the stroke doesn't give way" {
   var scene = level_lines([(50, 150, 60)])
   sketch(edit scene, :alter, [(60, 70), (140, 70)])
-  expect extents(scene) == [(50, 101)] and is_level(scene.tracks[0], 50, 150, 70)
+  expect starts_and_lengths(scene) == [(50, 101)] and is_level(scene.tracks[0], 50, 150, 70)
 }
 
 test "a line's last meters are raised or lowered with the stroke, and make no hook" {

@@ -1,7 +1,7 @@
 import ./figures { caption, entries }
 import ./presets { Preset }
 import ./scene { Refusal }
-import ./sketches { extents, is_level, level_lines, sketch }
+import ./sketches { is_level, level_lines, sketch, starts_and_lengths }
 
 test "a stroke between two ends joins their lines, under the smaller number" {
   var scene = level_lines([(140, 239, 60), (0, 239, 5), (0, 100, 60)])
@@ -22,7 +22,7 @@ test "a join that's too steep is refused, and can be made from further back" {
   expect sketch(edit scene, :alter, [(100, 40), (120, 62)]) fails Refusal.too_steep
   expect sketch(edit scene, :alter, [(120, 62), (100, 40)]) fails Refusal.too_steep
   sketch(edit scene, :alter, [(90, 40), (120, 62)])
-  expect extents(scene) == [(0, 240)]
+  expect starts_and_lengths(scene) == [(0, 240)]
   expect is_level(scene.tracks[0], 0, 79, 40) and is_level(scene.tracks[0], 131, 239, 62)
 }
 
@@ -35,14 +35,14 @@ test "a join can be exactly one in two" {
 test "a line with no rails that must stay can be joined at any height" {
   var scene = level_lines([(0, 100, 40), (120, 130, 120)])
   sketch(edit scene, :alter, [(100, 40), (120, 120)])
-  expect extents(scene) == [(0, 131)] and is_level(scene.tracks[0], 0, 89, 40)
+  expect starts_and_lengths(scene) == [(0, 131)] and is_level(scene.tracks[0], 0, 89, 40)
 }
 
 // The lines that are left when Alter is used on a first line, from 20 to 100 and 60 m high.
 fn left_by(others: [(Int, Int, Int)], points: [(Int, Int)]) -> List<(Int, Int)> {
   var scene = level_lines([(20, 100, 60)] + others)
   sketch(edit scene, :alter, points)
-  extents(scene)
+  starts_and_lengths(scene)
 }
 
 test "a join needs the stroke to finish within 10 m of the other line" {
@@ -77,7 +77,7 @@ test "of several ends, the nearest is joined, and then the higher number" {
 test "a short line's own far end doesn't keep it from a join" {
   var scene = level_lines([(120, 200, 60), (100, 109, 60)])
   sketch(edit scene, :alter, [(100, 60), (110, 60)])
-  expect extents(scene) == [(100, 101)]
+  expect starts_and_lengths(scene) == [(100, 101)]
 }
 
 test "a gap is mended from well along one piece to well along the other" {
@@ -93,10 +93,11 @@ test "a stroke that finishes 10 m over a line joins it, and one that's 11 m over
   var joined = copy before, lengthened = copy before
   sketch(edit joined, :alter, [(80, 60), (180, 70)])
   track = joined.tracks[0]
-  expect extents(joined) == [(0, 240)] and track.rail(130) == 6500
+  expect starts_and_lengths(joined) == [(0, 240)] and track.rail(130) == 6500
   expect is_level(track, 0, 69, 60) and is_level(track, 191, 239, 60)
   sketch(edit lengthened, :alter, [(80, 60), (180, 71)])
-  expect extents(lengthened) == [(0, 181), (140, 100)] and lengthened.tracks[1] == before.tracks[1]
+  expect starts_and_lengths(lengthened) == [(0, 181), (140, 100)]
+    and lengthened.tracks[1] == before.tracks[1]
 }
 
 test "a line that's joined along its length keeps the smaller number" {
@@ -111,20 +112,20 @@ test "of several lines, the one with the nearest rails is joined, and then the h
   (height, left) = each((59, [(0, 201), (140, 71)]), (60, [(0, 211), (140, 61)]))
   var scene = level_lines([(0, 100, 60), (140, 200, 57), (140, 210, 63)])
   sketch(edit scene, :alter, [(100, 60), (170, height)])
-  expect extents(scene) == left
+  expect starts_and_lengths(scene) == left
 }
 
 test "a facing end within 10 m is joined, even by a stroke that finishes on another line" {
   var scene = level_lines([(0, 100, 60), (120, 200, 60), (175, 220, 66)])
   sketch(edit scene, :alter, [(100, 60), (170, 60)])
-  expect extents(scene) == [(0, 221), (120, 81)]
+  expect starts_and_lengths(scene) == [(0, 221), (120, 81)]
 }
 
 test "a join along a line is refused if it's too steep, and can be exactly one in two" {
   var scene = level_lines([(0, 100, 40), (105, 239, 80)])
   expect sketch(edit scene, :alter, [(100, 40), (157, 80)]) fails Refusal.too_steep
   sketch(edit scene, :alter, [(100, 40), (158, 80)])
-  expect extents(scene) == [(0, 240)]
+  expect starts_and_lengths(scene) == [(0, 240)]
   expect scene.tracks[0].rails[89..170] == List.filled_by(81, at => 4000 + 50 * at)
 }
 
@@ -134,7 +135,7 @@ test "a joined line grows if the stroke passes the other's far end, by up to 10 
   sketch(edit joined, :alter, [(80, 60), (160, 60)])
   expect joined == level_lines([(0, 160, 60)])
   sketch(edit lengthened, :alter, [(80, 60), (161, 60)])
-  expect extents(lengthened) == [(0, 162), (120, 31)]
+  expect starts_and_lengths(lengthened) == [(0, 162), (120, 31)]
   expect left_by([(120, 225, 60)], [(80, 60), (230, 60)]) == [(20, 220)]
 }
 
@@ -162,7 +163,7 @@ test "a joined line covers the other where that runs on a little behind the take
   (start, finish, other) = each((22, 160, (15, 200, 66)), (98, 15, (0, 105, 66)))
   var scene = level_lines([(20, 100, 60), other])
   sketch(edit scene, :alter, [(start, 60), (60, 60), (finish, 66)])
-  expect extents(scene) == [(other.0, other.1 - other.0 + 1)]
+  expect starts_and_lengths(scene) == [(other.0, other.1 - other.0 + 1)]
   expect scene.tracks[0].rail(if start < finish { 15 } else { 105 }) == 6000
 }
 

@@ -1,4 +1,4 @@
-// Scenes for the tests of Alter and Cut. Points are in meters along and up.
+// Draws and measures scenes for any test that needs no page. Points are in meters along and up.
 import ./presets { Preset }
 import ./scene { Brush, Scene }
 import ./stroke { Stroke }
@@ -18,8 +18,7 @@ pub fn level_lines(lines: [(Int, Int, Int)]) -> Scene {
   scene
 }
 
-// Where each line begins, and how long it is.
-pub fn extents(scene: Scene) -> List<(Int, Int)> {
+pub fn starts_and_lengths(scene: Scene) -> List<(Int, Int)> {
   scene.tracks.map(track => (Int(track.from), Int(track.rails.size)))
 }
 
