@@ -1,6 +1,6 @@
 import test_tabs { BrowserTab, css, open_blank_tab, open_tab, wait }
-import ./hand { draw, move_to, open_blank_plate, start_drawing, surface }
-import ./readback { edges, marks, number, rings }
+import ./hand { draw, move_to, open_blank_plate, open_plate, start_drawing, surface }
+import ./readback { caption, edges, marks, rings, tram_place }
 
 with test_tabs
 
@@ -11,10 +11,9 @@ test "the page opens on a valley with a river" {
 
 test "each arch that's drawn has one keystone, with as many stones on its left as on its right" {
   tab = open_tab("/")
-  tab.click("New plate")
-  tab.click(each("The great gorge", "The estuary", "Rival companies", "Through the peaks"))
+  open_plate(tab, each("The great gorge", "The estuary", "Rival companies", "Through the peaks"))
   arches = rings(marks(tab, "keystone"), marks(tab, "ring_stone"))
-  expect arches.size > 10 and tab.has_text(css("figcaption"), "with {arches.size} arches")
+  expect arches.size > 10 and caption(tab).contains("with {arches.size} arches")
   for ring in arches {
     (first, last) = (ring.left[0], ring.right[ring.right.size - 1])
     expect ring.is_balanced() and first.bottom == last.bottom
@@ -111,37 +110,30 @@ test "a second finger doesn't disturb a stroke, and a canceled touch leaves noth
   expect piers(tab) == before and tab.is_disabled("Undo")
 }
 
-// Where the tram's wheels are, in meters.
-fn tram(tab: BrowserTab) -> (F64, F64) {
-  transform = tab.attribute(css(".tram"), "transform") else panic("a tram is placed")
-  words = transform.replace("(", " ").replace(")", " ").split(' ').list()
-  (number(words[1]) / 100.0, 135.0 - number(words[2]) / 100.0)
-}
-
 test "a tram climbs a new line from its lower end, and can be stopped" {
   tab = open_blank_plate()
   tab.set_frame_rate(5)
   wait(1s)
   draw(tab, "Track", [(40, 60), (140, 40)])
-  expect tram(tab).0.is_near(136.0, 0.5)
+  expect tram_place(tab).0.is_near(136.0, 0.5)
   wait(5s)
   tab.click("Stop the tram")
-  (x, y) = tram(tab)
+  (x, y) = tram_place(tab)
   expect 85.0 < x < 100.0 and y.is_near(60.0 - (x - 40.5) / 5.0, 0.02)
   wait(2s)
-  expect tram(tab) == (x, y)
+  expect tram_place(tab) == (x, y)
   tab.click("Run the tram")
   wait(1s)
-  expect tram(tab).0 < x - 5.0
+  expect tram_place(tab).0 < x - 5.0
 }
 
 test "the tram waits in view for someone who has asked for less motion" {
   tab = open_blank_tab()
   tab.set_reduced_motion(true)
   tab.visit("/")
-  before = tram(tab)
+  before = tram_place(tab)
   wait(2s)
-  expect tram(tab) == before and 50.0 < before.0 < 190.0
+  expect tram_place(tab) == before and 50.0 < before.0 < 190.0
 }
 
 test "a stroke lands under the pointer when the plate is magnified" {
@@ -169,7 +161,10 @@ test "a ride keeps the tram in the middle, and ends when a brush is picked up" {
   wait(7s)
   close = tab.bounding_box(surface())
   expect close.width.is_near(3.0 * whole.width, 1.0)
-  expect (close.x + close.width * tram(tab).0 / 240.0).is_near(whole.x + whole.width / 2.0, 2.0)
+  expect (close.x + close.width * tram_place(tab).0 / 240.0).is_near(
+    whole.x + whole.width / 2.0,
+    2.0,
+  )
   tab.click("Track")
   expect tab.bounding_box(surface()) == whole and tab.is_visible("Ride along")
 }

@@ -3,7 +3,7 @@ import json
 import random
 import test_tabs { BrowserTab, css }
 import ./hand { draw, open_plate, open_window, saved_lines, saved_scene, surface }
-import ./readback { messages }
+import ./readback { caption, messages }
 import ./rules/presets { Preset }
 import ./rules/scene { Scene }
 import ./rules/sketches { level_lines }
@@ -72,7 +72,7 @@ test "one unreadable earlier drawing hides the whole list, with no message" {
   tab.store(:local, "portfolio", list.replace(`"rails":[3000,`, `"rails":[3900,`))
   tab.reload()
   expect saved_lines(tab) == [(40, 60, 40, 40)] and messages(tab) == ""
-  expect tab.has_text(css("figcaption"), "21 meters")
+  expect caption(tab).contains("21 meters")
   tab.click("New plate")
   expect tab.texts(css("[role=menuitem]"))
     == ["The great gorge", "The estuary", "Rival companies", "Through the peaks", "A blank plate"]

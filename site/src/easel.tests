@@ -5,6 +5,7 @@ import ./hand {
   drag_slowly, draw, move_to, open_plate, open_window, saved_lines, scroll_to_bottom, start_drawing,
   surface,
 }
+import ./readback { caption }
 
 with test_tabs
 
@@ -75,7 +76,7 @@ test "the keyboard's brush doesn't move the plate either, and the works grow beh
     expect layout(tab) == before
   }
 
-  expect tab.has_text(css("figcaption"), "16 meters")
+  expect caption(tab).contains("16 meters")
   tab.press("space")
   expect layout(tab).1.height < before.1.height
 }

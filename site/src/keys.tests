@@ -1,6 +1,7 @@
 import random
 import test_tabs { BrowserTab, css, open_tab, wait }
 import ./hand { draw, move_to, open_blank_plate, plate_with, saved_scene, start_drawing, surface }
+import ./readback { caption }
 
 with test_tabs
 
@@ -59,7 +60,7 @@ test "the mouse takes over from a stroke that Space began" {
   tab.pointer_down()
   move_to(tab, (89, 16))
   tab.pointer_up()
-  expect tab.texts(css("figcaption")) == ["50 meters of tramway, with 1 embankment"]
+  expect caption(tab) == "50 meters of tramway, with 1 embankment"
 }
 
 test "after a stroke by the mouse, Space lowers the keyboard's brush and doesn't scroll" {

@@ -2,6 +2,7 @@
 import random
 import test_tabs { BrowserTab, css }
 import ./hand { move_to, open_window, saved_lines, start_drawing, surface }
+import ./readback { caption }
 
 with test_tabs
 
@@ -23,13 +24,13 @@ fn is_untouched(tab: BrowserTab) -> Bool {
 test "a pinch leaves the sample as it was, and says how to zoom" {
   set_time_limit(120s)
   tab = open_window(390, 800, has_touch: true)
-  sample = tab.texts(css("figcaption"))
+  sample = caption(tab)
   land(tab, 1, 100.0)
   land(tab, 2, 140.0)
   slide(tab, 1, 60.0)
   slide(tab, 2, 180.0)
   for finger in [1, 2] { tab.finger_up(finger: finger) }
-  expect is_untouched(tab) and tab.texts(css("figcaption")) == sample
+  expect is_untouched(tab) and caption(tab) == sample
   expect tab.is_visible(advice)
 }
 

@@ -1,6 +1,6 @@
 import test_tabs { BoundingBox, BrowserTab, css, open_tab }
 import ./hand { draw, open_blank_plate, open_plate }
-import ./readback { marks }
+import ./readback { caption, marks }
 
 with test_tabs
 
@@ -93,7 +93,7 @@ test "a cut sample's lines are kept and numbered on the page, but not in the pri
   draw(tab, "Track", [(0, 120), (239, 120)])
   for _ in 0..2 {
     expect tab.texts(css(".signboard")) == ["1", "2", "3"]
-    expect tab.has_text(css("figcaption"), "454 meters")
+    expect caption(tab).contains("454 meters")
     tab.reload()
   }
 

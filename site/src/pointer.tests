@@ -109,7 +109,7 @@ fn zoom_in(tab: BrowserTab, presses: Int) -> Bounds {
 
 // It starts in the frame, and each of its moves may end beyond any side. The window has only a
 // little room above and below it, and the pointer has to stay in the window.
-fn wandering(edit rng: random.Rng, shown: Bounds) -> List<(Int, Int)> {
+fn wandering_path(edit rng: random.Rng, shown: Bounds) -> List<(Int, Int)> {
   var path = List<(Int, Int)>()
   for spread in [0.9, 1.5, 1.5, 1.5, 1.5, 1.5] {
     x = 120.0 + (rng.float() - 0.5) * spread * (shown.right - shown.left)
@@ -169,7 +169,7 @@ test "Rub out's stroke is just the part of the pointer's path that's inside the 
   shown = zoom_in(tab, presses)
   var rng = random.new(u64(presses))
   for _ in 0..12 {
-    path = wandering(edit rng, shown)
+    path = wandering_path(edit rng, shown)
     inside = passed(path)
       .filter(((x, y)) => shown.left <= x <= shown.right and shown.bottom <= y <= shown.top)
     stroke = penciled(tab, "Rub out", path)
@@ -186,7 +186,7 @@ test "any other stroke is the pointer's path between the frame's sides, held at 
   var rng = random.new(u64(10 + presses))
   (lowest, highest) = (max(shown.bottom, 2.0), min(shown.top, 128.0))
   for tool in ["Ground", "River", "Track", "Alter", "Cut", "Ground", "Track", "Alter"] {
-    path = wandering(edit rng, shown)
+    path = wandering_path(edit rng, shown)
     between = passed(path).filter(point => shown.left <= point.0 <= shown.right)
     held = between.map(((x, y)) => (x, y.clamp(lowest, highest)))
     stroke = penciled(tab, tool, path)

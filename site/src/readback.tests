@@ -21,8 +21,22 @@ pub fn Mark.encloses(self, x: F64, y: F64) -> Bool {
   is_inside
 }
 
+pub fn caption(tab: BrowserTab) -> Text { tab.texts(css("figcaption")).join("") }
+
 // All that the page's toasts say.
 pub fn messages(tab: BrowserTab) -> Text { tab.texts(css(".toasts")).join("") }
+
+// Where the first line's tram is, and how it leans, as the page has written that.
+pub fn tram_transform(tab: BrowserTab) -> Text {
+  tab.attribute(css(".tram:first-of-type"), "transform") else panic("a tram is placed")
+}
+
+// Where its wheels are, in meters.
+pub fn tram_place(tab: BrowserTab) -> (F64, F64) {
+  transform = tram_transform(tab)
+  words = transform.replace("(", " ").replace(")", " ").split(' ').list()
+  (number(words[1]) / 100.0, 135.0 - number(words[2]) / 100.0)
+}
 
 pub fn marks(tab: BrowserTab, ink: Str) -> List<Mark> {
   layer = css(".ink-{ink}")

@@ -1,6 +1,6 @@
 import test_tabs { BrowserTab, css }
 import ./hand { draw, open_blank_plate, plate_with, saved_scene }
-import ./readback { marks, messages }
+import ./readback { caption, marks, messages }
 
 with test_tabs
 
@@ -10,7 +10,7 @@ fn rows(tab: BrowserTab) -> List<Text> {
 
 test "a blank plate says what to do" {
   tab = open_blank_plate()
-  expect tab.texts(css("figcaption")) == ["A valley that is waiting for its railway"]
+  expect caption(tab) == "A valley that is waiting for its railway"
   expect tab.is_visible("Nothing is built yet. Draw a track across the plate.")
 }
 
@@ -22,9 +22,8 @@ test "the caption and the report count what was built" {
   draw(tab, "Track", [(130, 16), (199, 16)])
   draw(tab, "Track", [(90, 5), (119, 5)])
   draw(tab, "Track", [(160, 90), (169, 90)])
-  expect tab.texts(css("figcaption")) == [
-    "170 meters of tramway, with 8 arches in 2 tiers, 2 iron girders, 2 embankments and 1 tunnel",
-  ]
+  expect caption(tab)
+    == "170 meters of tramway, with 8 arches in 2 tiers, 2 iron girders, 2 embankments and 1 tunnel"
   expect (marks(tab, "keystone").size, marks(tab, "girder").size) == (8, 2)
   expect rows(tab) == [
     "Span | 1 | 20 | 60 | Up to 46 m high, with 5 piers and 8 arches",
@@ -42,8 +41,7 @@ test "a short line at a long one's height hangs from balloons, and still does af
   draw(tab, "Track", [(0, 60), (239, 60)])
   draw(tab, "Track", [(40, 60), (200, 60)])
   for _ in 0..2 {
-    expect tab.texts(css("figcaption"))
-      == ["401 meters of tramway, with 32 arches in 2 tiers and 1 iron girder"]
+    expect caption(tab) == "401 meters of tramway, with 32 arches in 2 tiers and 1 iron girder"
     expect rows(tab) == [
       "Span | 1 | 0 | 240 | Up to 46 m high, with 17 piers and 32 arches",
       "Span | 2 | 40 | 161 | Up to 46 m high, with 1 iron girder and 2 balloons",
@@ -93,12 +91,11 @@ test "ground that's drawn in a river shows only once the river is rubbed out" {
   draw(tab, "River", [(100, 14), (139, 14)])
   draw(tab, "Track", [(0, 40), (239, 40)])
   bridged = "240 meters of tramway, with 16 arches and 1 iron girder"
-  expect tab.texts(css("figcaption")) == [bridged]
+  expect caption(tab) == bridged
   draw(tab, "Ground", [(115, 60), (124, 60)])
-  expect tab.texts(css("figcaption")) == [bridged] and messages(tab) == ""
+  expect caption(tab) == bridged and messages(tab) == ""
   draw(tab, "Rub out", [(120, 10)])
-  expect tab.texts(css("figcaption"))
-    == ["240 meters of tramway, with 18 arches, 2 embankments and 1 tunnel"]
+  expect caption(tab) == "240 meters of tramway, with 18 arches, 2 embankments and 1 tunnel"
   expect rows(tab).any(row => row.starts_with("Tunnel | 1 | 109 | 22 |"))
 }
 
@@ -107,8 +104,7 @@ test "a report of 31 stretches has 25 on its first page, and six on its second" 
   tab = plate_with([])
   for column in 15..=225 by 15 { draw(tab, "River", [(column, 14)]) }
   draw(tab, "Track", [(0, 16), (239, 16)])
-  expect tab.texts(css("figcaption"))
-    == ["240 meters of tramway, with 15 iron girders and 16 embankments"]
+  expect caption(tab) == "240 meters of tramway, with 15 iron girders and 16 embankments"
   expect rows(tab).size == 25
   tab.click("Next page")
   rest = rows(tab)
@@ -122,7 +118,6 @@ test "a line across a deep valley with a river is a viaduct of three tiers" {
   draw(tab, "Ground", [(0, 80), (40, 80), (100, 20), (140, 20), (200, 80), (239, 80)])
   draw(tab, "River", [(110, 20), (125, 20)])
   draw(tab, "Track", [(0, 82), (239, 82)])
-  expect tab.texts(css("figcaption"))
-    == ["240 meters of tramway, with 21 arches in 3 tiers and 2 embankments"]
+  expect caption(tab) == "240 meters of tramway, with 21 arches in 3 tiers and 2 embankments"
   expect rows(tab)[1] == "Span | 1 | 42 | 158 | Up to 63 m high, with 11 piers and 21 arches"
 }

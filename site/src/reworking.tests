@@ -1,11 +1,9 @@
 // Alter and Cut, as they're used on the page.
 import test_tabs { BrowserTab, css, open_tab, wait }
 import ./hand { draw, move_to, open_blank_plate, start_drawing, surface }
-import ./readback { marks }
+import ./readback { caption, marks, tram_transform }
 
 with test_tabs
-
-fn caption(tab: BrowserTab) -> Text { tab.texts(css("figcaption")).join("") }
 
 test "a cut is built as it's dragged, is one step of Undo, and is saved" {
   set_time_limit(120s)
@@ -34,20 +32,17 @@ test "a cut that's refused is explained, and isn't a step to undo" {
   expect tab.is_disabled("Undo")
 }
 
-// Where the first line's tram is.
-fn tram(tab: BrowserTab) -> Text? { tab.attribute(css(".tram:first-of-type"), "transform") }
-
 test "the keyboard can cut a line, and the trams start again" {
   set_time_limit(120s)
   tab = open_tab("/")
   tab.set_frame_rate(2)
-  at_start = tram(tab)
+  at_start = tram_transform(tab)
   wait(2s)
-  expect tram(tab) != at_start
+  expect tram_transform(tab) != at_start
   tab.press_in(surface(), "c")
   for _ in 0..12 { tab.press("down") }
   for key in ["space", "right", "space"] { tab.press(key) }
-  expect caption(tab).starts_with("234 meters") and tram(tab) == at_start
+  expect caption(tab).starts_with("234 meters") and tram_transform(tab) == at_start
 }
 
 test "Alter lengthens a line, which keeps its one tram, in one step of Undo" {
@@ -67,12 +62,12 @@ test "the keyboard can alter a line, which is saved, and the trams start again" 
   set_time_limit(120s)
   tab = open_tab("/")
   tab.set_frame_rate(2)
-  (at_start, sample) = (tram(tab), marks(tab, "pilaster"))
+  (at_start, sample) = (tram_transform(tab), marks(tab, "pilaster"))
   wait(2s)
   tab.press_in(surface(), "a")
   for _ in 0..11 { tab.press("down") }
   for key in ["space", "right", "space"] { tab.press(key) }
-  expect tram(tab) == at_start
+  expect tram_transform(tab) == at_start
   altered = marks(tab, "pilaster")
   tab.reload()
   expect altered != sample and marks(tab, "pilaster") == altered

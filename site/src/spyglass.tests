@@ -1,6 +1,7 @@
 // Zooming, and riding along.
 import test_tabs { css, wait }
 import ./hand { open_window, plate_with, start_drawing, surface }
+import ./readback { caption }
 
 with test_tabs
 
@@ -14,7 +15,7 @@ test "a ride ends when Undo takes its line away" {
   tab.click("Undo")
   expect tab.bounding_box(surface()) == whole and tab.is_disabled("Ride along")
   expect tab.texts(css(".tools [aria-pressed=true]")) == ["Track"]
-  expect tab.texts(css("figcaption")) == ["A valley that is waiting for its railway"]
+  expect caption(tab) == "A valley that is waiting for its railway"
 }
 
 test "a ride that's started in the middle of a drag drops the stroke, and goes ahead" {

@@ -1,11 +1,9 @@
 import test_tabs { BrowserTab, css, open_tab, wait }
 import ./hand { draw, open_blank_plate, open_plate, surface }
-import ./readback { marks }
+import ./readback { caption, marks }
 import ./rules/presets { Preset }
 
 with test_tabs
-
-fn caption(tab: BrowserTab) -> Text { tab.texts(css("figcaption")).join("") }
 
 test "a drawing is still there after a reload, and so is an Undo" {
   tab = open_blank_plate()
@@ -76,8 +74,7 @@ test "the five latest drawings are offered, and looking at one loses neither it 
 test "two tabs share a plate, and neither can undo the other's work" {
   (first, second) = (open_blank_plate(), open_tab("/"))
   expect first.is_enabled("Undo")
-  second.click("New plate")
-  second.click("The estuary")
+  open_plate(second, "The estuary")
   expect caption(first).contains("1 iron girder") and first.is_disabled("Undo")
 }
 
@@ -139,8 +136,7 @@ test "a save that breaks a rule of the tracks gives way to the first plate, and 
   expect caption(tab) == usual
   tab.reload()
   expect caption(tab) == usual
-  tab.click("New plate")
-  tab.click("A blank plate")
+  open_plate(tab, "A blank plate")
   expect tab.stored(:local, "scene.unread") == save
 }
 
@@ -233,8 +229,7 @@ test "each step starts from the newest save, whether or not this tab has heard o
 test "drawing goes on when the browser's storage is full" {
   tab = open_tab("/")
   tab.set_storage_full(true)
-  tab.click("New plate")
-  tab.click("The estuary")
+  open_plate(tab, "The estuary")
   expect caption(tab).contains("1 iron girder")
 }
 
@@ -248,8 +243,7 @@ test "strokes add up, and can be undone, while none of them can be saved" {
 
 test "a print has the stones and the caption that the page shows" {
   tab = open_tab("/")
-  tab.click("New plate")
-  tab.click("Rival companies")
+  open_plate(tab, "Rival companies")
   tab.click("Save a print")
   expect tab.downloads().map(file => file.name) == ["viaduct.svg"]
   printed = tab.downloads()[0].text()
