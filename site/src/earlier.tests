@@ -1,14 +1,43 @@
 // The list of earlier drawings.
 import json
 import random
-import test_tabs { BrowserTab, css }
-import ./hand { draw, open_plate, open_window, saved_lines, saved_scene, surface }
+import test_tabs { BrowserTab, css, open_tab }
+import ./hand {
+  draw, open_blank_plate, open_plate, open_window, saved_lines, saved_scene, scribble, surface,
+}
 import ./readback { caption, messages }
 import ./rules/presets { Preset }
 import ./rules/scene { Scene }
 import ./rules/sketches { level_lines }
 
 with test_tabs
+
+test "a drawing can be brought back after a look at a sample and a reload" {
+  set_time_limit(120s)
+  tab = open_blank_plate()
+  draw(tab, "Track", [(40, 16), (89, 16)])
+  open_plate(tab, "The estuary")
+  tab.reload()
+  open_plate(tab, "Your last drawing")
+  expect caption(tab) == "50 meters of tramway, with 1 embankment"
+}
+
+test "the work of any brush outlasts a tour of every plate, and a reload" {
+  set_time_limit(240s)
+  tab = open_tab("/")
+  open_plate(tab, "Rival companies")
+  sample = tab.stored(:local, "scene")
+
+  // This puts the brush on the upper line, where the eraser, Alter and Cut have something to take.
+  for _ in 0..5 { tab.press_in(surface(), "down") }
+  scribble(tab, each("Ground", "River", "Track", "Alter", "Cut", "Rub out"))
+  drawing = tab.stored(:local, "scene")
+  expect drawing != sample
+  for preset in Preset.all { open_plate(tab, preset.title) }
+  tab.reload()
+  open_plate(tab, "Your last drawing")
+  expect tab.stored(:local, "scene") == drawing
+}
 
 fn title(place: Int) -> Text {
   if place == 0 { "Your last drawing" } else { "{place + 1} drawings ago" }
@@ -62,6 +91,16 @@ test "a look at the oldest of five drawings loses none, whichever way you go bac
   if each(false, true) { tab.click("Undo") } else { open_plate(tab, "Your last drawing") }
   tab.reload()
   expect on_the_plate(tab) == "F" and tour(tab) == "AEDCB"
+}
+
+test "a seventh drawing pushes the first off, and an undone look at the latest keeps their order" {
+  set_time_limit(240s)
+  tab = draw_lettered(7)
+  open_plate(tab, "Your last drawing")
+  expect on_the_plate(tab) == "F"
+  tab.click("Undo")
+  tab.reload()
+  expect on_the_plate(tab) == "G" and tour(tab) == "FEDCB" and count_listed(tab) == 5
 }
 
 test "one unreadable earlier drawing hides the whole list, with no message" {

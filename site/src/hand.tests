@@ -34,6 +34,12 @@ pub fn draw(tab: BrowserTab, tool: Str, points: [(Int, Int)]) {
   tab.pointer_up()
 }
 
+// A short stroke by the keyboard, from where its brush was left.
+pub fn scribble(tab: BrowserTab, tool: Str) {
+  tab.click(tool)
+  for key in ["space", "right", "right", "space"] { tab.press_in(surface(), key) }
+}
+
 // The page's first screen, in a window of this size.
 pub fn open_window(width: Int, height: Int, has_touch: Bool = false) -> BrowserTab {
   tab = open_blank_tab()

@@ -1,7 +1,6 @@
-import test_tabs { BrowserTab, css, open_tab, wait }
-import ./hand { draw, open_blank_plate, open_plate, surface }
+import test_tabs { css, open_tab, wait }
+import ./hand { draw, open_blank_plate, open_plate, scribble }
 import ./readback { caption, marks }
-import ./rules/presets { Preset }
 
 with test_tabs
 
@@ -12,63 +11,6 @@ test "a drawing is still there after a reload, and so is an Undo" {
   tab.click("Undo")
   tab.reload()
   expect caption(tab) == "50 meters of tramway, with 1 embankment"
-}
-
-test "a drawing can be brought back after a look at a sample and a reload" {
-  set_time_limit(120s)
-  tab = open_blank_plate()
-  draw(tab, "Track", [(40, 16), (89, 16)])
-  open_plate(tab, "The estuary")
-  tab.reload()
-  open_plate(tab, "Your last drawing")
-  expect caption(tab) == "50 meters of tramway, with 1 embankment"
-}
-
-// A short stroke by the keyboard, from where its brush was left.
-fn scribble(tab: BrowserTab, tool: Str) {
-  tab.click(tool)
-  for key in ["space", "right", "right", "space"] { tab.press_in(surface(), key) }
-}
-
-test "the work of any brush outlasts a tour of every plate, and a reload" {
-  set_time_limit(240s)
-  tab = open_tab("/")
-  open_plate(tab, "Rival companies")
-  sample = tab.stored(:local, "scene")
-
-  // This puts the brush on the upper line, where the eraser, Alter and Cut have something to take.
-  for _ in 0..5 { tab.press_in(surface(), "down") }
-  scribble(tab, each("Ground", "River", "Track", "Alter", "Cut", "Rub out"))
-  drawing = tab.stored(:local, "scene")
-  expect drawing != sample
-  for preset in Preset.all { open_plate(tab, preset.title) }
-  tab.reload()
-  open_plate(tab, "Your last drawing")
-  expect tab.stored(:local, "scene") == drawing
-}
-
-test "the five latest drawings are offered, and looking at one loses neither it nor the plate" {
-  set_time_limit(240s)
-  tab = open_blank_plate()
-  var drawings = List<Text?>()
-  for _ in 0..7 {
-    open_plate(tab, "A blank plate")
-    scribble(tab, "River")
-    drawings.push(tab.stored(:local, "scene"))
-  }
-
-  open_plate(tab, "Your last drawing")
-  expect tab.stored(:local, "scene") == drawings[5]
-  tab.click("Undo")
-  tab.reload()
-  open_plate(tab, "Your last drawing")
-  expect tab.stored(:local, "scene") == drawings[5]
-  open_plate(tab, "Your last drawing")
-  expect tab.stored(:local, "scene") == drawings[6]
-  open_plate(tab, "5 drawings ago")
-  expect tab.stored(:local, "scene") == drawings[1]
-  tab.click("New plate")
-  expect tab.is_visible("5 drawings ago") and not tab.is_visible("6 drawings ago")
 }
 
 test "two tabs share a plate, and neither can undo the other's work" {
