@@ -1,6 +1,6 @@
-import test_tabs { BrowserTab, css, open_blank_tab, open_tab, wait }
+import test_tabs { css, open_blank_tab, open_tab, wait }
 import ./hand { draw, move_to, open_blank_plate, open_plate, start_drawing, surface }
-import ./readback { caption, edges, marks, rings, tram_place }
+import ./readback { caption, edges, marks, piers, rings, tram_place }
 
 with test_tabs
 
@@ -20,8 +20,6 @@ test "each arch that's drawn has one keystone, with as many stones on its left a
     expect (first.middle() + last.middle()).is_near(2.0 * ring.keystone.middle(), 0.05)
   }
 }
-
-fn piers(tab: BrowserTab) -> List<F64> { marks(tab, "pilaster").map(mark => mark.middle().round()) }
 
 test "arches grow behind the brush, and stay when it's lifted" {
   tab = open_blank_plate()
@@ -92,22 +90,6 @@ test "a stroke that does nothing is explained, and isn't a step to undo" {
   draw(tab, "Rub out", [(40, 120)])
   expect tab.has_text(css(".toasts"), "no track or river there")
   expect tab.is_disabled("Undo")
-}
-
-test "a second finger doesn't disturb a stroke, and a canceled touch leaves nothing" {
-  tab = open_blank_tab()
-  tab.add_touch_screen()
-  tab.visit("/")
-  before = piers(tab)
-  tab.finger_down(surface(), 4050.0, 2000.0)
-  tab.finger_move(surface(), 8050.0, 2000.0)
-  tab.finger_down(surface(), 15000.0, 2000.0, finger: 2)
-  tab.finger_move(surface(), 17000.0, 2000.0, finger: 2)
-  tab.finger_up(finger: 2)
-  wait(50ms)
-  expect (piers(tab).min(), piers(tab).max()) == (40.0, 81.0)
-  tab.cancel_touch()
-  expect piers(tab) == before and tab.is_disabled("Undo")
 }
 
 test "a tram climbs a new line from its lower end, and can be stopped" {

@@ -1,8 +1,8 @@
 // Two fingers on the plate, with a brush in hand.
 import random
-import test_tabs { BrowserTab, css }
+import test_tabs { BrowserTab, css, open_blank_tab, wait }
 import ./hand { move_to, open_window, saved_lines, start_drawing, surface }
-import ./readback { caption }
+import ./readback { caption, piers }
 
 with test_tabs
 
@@ -43,6 +43,22 @@ test "a second finger that lands once a stroke is under way is ignored" {
   slide(tab, 2, 180.0)
   for finger in [1, 2] { tab.finger_up(finger: finger) }
   expect saved_lines(tab) == [(60, 100, 60, 60)] and not tab.is_visible(advice)
+}
+
+test "a second finger doesn't disturb a stroke, and a canceled touch leaves nothing" {
+  tab = open_blank_tab()
+  tab.add_touch_screen()
+  tab.visit("/")
+  before = piers(tab)
+  tab.finger_down(surface(), 4050.0, 2000.0)
+  tab.finger_move(surface(), 8050.0, 2000.0)
+  tab.finger_down(surface(), 15000.0, 2000.0, finger: 2)
+  tab.finger_move(surface(), 17000.0, 2000.0, finger: 2)
+  tab.finger_up(finger: 2)
+  wait(50ms)
+  expect (piers(tab).min(), piers(tab).max()) == (40.0, 81.0)
+  tab.cancel_touch()
+  expect piers(tab) == before and tab.is_disabled("Undo")
 }
 
 test "no brush changes anything during a pinch, whichever fingers come and go" {

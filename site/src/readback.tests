@@ -26,6 +26,15 @@ pub fn caption(tab: BrowserTab) -> Text { tab.texts(css("figcaption")).join("") 
 // All that the page's toasts say.
 pub fn messages(tab: BrowserTab) -> Text { tab.texts(css(".toasts")).join("") }
 
+// The two ends of each highlighted line, in the picture's own units.
+pub fn highlights(tab: BrowserTab) -> List<Text> {
+  List.filled_by(tab.count(css(".highlight")), at => {
+    points = tab.attribute(css(".highlight:nth-of-type({at + 1})"), "points") else ""
+    numbers = points.split(' ').list()
+    "{numbers[..2].join(",")} to {numbers[numbers.size - 2..].join(",")}"
+  })
+}
+
 // Where the first line's tram is, and how it leans, as the page has written that.
 pub fn tram_transform(tab: BrowserTab) -> Text {
   tab.attribute(css(".tram:first-of-type"), "transform") else panic("a tram is placed")
@@ -42,6 +51,11 @@ pub fn marks(tab: BrowserTab, ink: Str) -> List<Mark> {
   layer = css(".ink-{ink}")
   if tab.count(layer) == 0 { return [] }
   marks_in(tab.attribute(layer, "d") else panic("a layer has a path"))
+}
+
+// Where each pier's stones are, to the nearest meter.
+pub fn piers(tab: BrowserTab) -> List<F64> {
+  marks(tab, "pilaster").map(mark => mark.middle().round())
 }
 
 pub fn marks_in(path: Str) -> List<Mark> {

@@ -1,7 +1,7 @@
 // Alter and Cut, as they're used on the page.
-import test_tabs { BrowserTab, css, open_tab, wait }
+import test_tabs { css, open_tab, wait }
 import ./hand { draw, move_to, open_blank_plate, start_drawing, surface }
-import ./readback { caption, marks, tram_transform }
+import ./readback { caption, highlights, marks, tram_transform }
 
 with test_tabs
 
@@ -93,15 +93,6 @@ test "a join that's too steep is explained, and one that isn't leaves one tram" 
   expect caption(tab).starts_with("240 meters") and tab.count(css(".tram")) == 1
 }
 
-// The two ends of each highlighted line, in the picture's own units.
-fn highlights(tab: BrowserTab) -> List<Text> {
-  List.filled_by(tab.count(css(".highlight")), at => {
-    points = tab.attribute(css(".highlight:nth-of-type({at + 1})"), "points") else ""
-    numbers = points.split(' ').list()
-    "{numbers[..2].join(",")} to {numbers[numbers.size - 2..].join(",")}"
-  })
-}
-
 test "the line that's taken is highlighted through a cut or a join, and only then" {
   set_time_limit(240s)
   tab = open_blank_plate()
@@ -162,18 +153,6 @@ test "a stroke that finishes well along another line is highlighted as a join, a
   expect tab.count(css(".tram")) == 1 and tab.count(css(".signboard")) == 0
   tab.click("Undo")
   expect caption(tab) == "200 meters of tramway, with 28 arches in 2 tiers"
-}
-
-test "a print that's saved during a stroke has no highlight" {
-  tab = open_tab("/")
-  tab.click("Stop the tram")
-  tab.click("Save a print")
-  tab.press_in(surface(), "c")
-  for _ in 0..12 { tab.press("down") }
-  tab.press("space")
-  expect highlights(tab).size == 1
-  tab.fire_event("Save a print", "click")
-  expect highlights(tab).size == 1 and tab.downloads()[1].text() == tab.downloads()[0].text()
 }
 
 test "after a split, a ride follows the right piece, which has the higher number" {

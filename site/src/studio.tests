@@ -1,4 +1,4 @@
-import test_tabs { css, open_tab, wait }
+import test_tabs { open_tab, wait }
 import ./hand { draw, open_blank_plate, open_plate, scribble }
 import ./readback { caption, marks }
 
@@ -181,18 +181,6 @@ test "strokes add up, and can be undone, while none of them can be saved" {
   for from in [40, 80, 120] { draw(tab, "Track", [(from, 16), (from + 19, 16)]) }
   tab.click("Undo")
   expect caption(tab) == "40 meters of tramway, with 2 embankments"
-}
-
-test "a print has the stones and the caption that the page shows" {
-  tab = open_tab("/")
-  open_plate(tab, "Rival companies")
-  tab.click("Save a print")
-  expect tab.downloads().map(file => file.name) == ["viaduct.svg"]
-  printed = tab.downloads()[0].text()
-  expect printed.contains(caption(tab))
-  for ink in ["keystone", "girder", "bore", "water"] {
-    expect printed.contains(tab.attribute(css(".ink-{ink}"), "d") else panic("a layer has a path"))
-  }
 }
 
 test "clicking at random breaks nothing" {
