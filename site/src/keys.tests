@@ -1,3 +1,4 @@
+// The shortcuts, and the keyboard's brush.
 import random
 import test_tabs { BrowserTab, css, open_tab, wait }
 import ./hand { draw, move_to, open_blank_plate, plate_with, saved_scene, start_drawing, surface }

@@ -1,4 +1,4 @@
-// Reads the engraving back from the page.
+// Reads the words and the engraving back from the page.
 import test_tabs { BrowserTab, css }
 
 // One mark and its bounds, in meters from the bottom left of the plate.
@@ -22,6 +22,11 @@ pub fn Mark.encloses(self, x: F64, y: F64) -> Bool {
 }
 
 pub fn caption(tab: BrowserTab) -> Text { tab.texts(css("figcaption")).join("") }
+
+// The report's page of stretches, with a bar between cells.
+pub fn rows(tab: BrowserTab) -> List<Text> {
+  tab.texts(css(".report tbody :is(th, td)")).chunks(5).map(row => row.join(" | "))
+}
 
 // All that the page's toasts say.
 pub fn messages(tab: BrowserTab) -> Text { tab.texts(css(".toasts")).join("") }

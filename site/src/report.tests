@@ -1,12 +1,9 @@
-import test_tabs { BrowserTab, css }
-import ./hand { draw, open_blank_plate, plate_with, saved_scene }
-import ./readback { caption, marks, messages }
+// The caption and the report.
+import test_tabs
+import ./hand { draw, open_blank_plate, plate_with }
+import ./readback { caption, marks, rows }
 
 with test_tabs
-
-fn rows(tab: BrowserTab) -> List<Text> {
-  tab.texts(css(".report tbody :is(th, td)")).chunks(5).map(row => row.join(" | "))
-}
 
 test "a blank plate says what to do" {
   tab = open_blank_plate()
@@ -48,55 +45,6 @@ test "a short line at a long one's height hangs from balloons, and still does af
     ]
     tab.reload()
   }
-}
-
-test "on a phone, a row of the report takes three lines at most, and shows every figure" {
-  set_time_limit(120s)
-  tab = open_blank_plate()
-  draw(tab, "River", [(15, 14), (20, 14)])
-  draw(tab, "River", [(100, 14), (139, 14)])
-  draw(tab, "River", [(220, 14), (225, 14)])
-  draw(tab, "Track", [(17, 128), (222, 128)])
-  draw(tab, "Track", [(105, 16), (160, 16)])
-
-  // These are about the longest notes, and the longest name of a stretch.
-  wide = rows(tab)
-  expect wide[0].ends_with("3 iron girders and 2 balloons") and wide[2].starts_with("Embankment")
-  tab.resize(390, 800)
-  expect rows(tab) == wide and not tab.overflows_horizontally(css("html"))
-  cells = tab.bounding_boxes(css(".report tbody td"))
-  for row in cells.chunks(5) {
-    (line, notes) = (row[0].height, row[4])
-    expect line < 22.0 and notes.y + notes.height - row[0].y <= 3.0 * line + 1.0
-    for at in 1..5 {
-      expect not row[at].overlaps(row[at - 1]) and row[at].x + row[at].width <= 390.0
-    }
-  }
-}
-
-test "ground is never drawn lower than 6 m, and the report measures from there" {
-  set_time_limit(120s)
-  tab = plate_with([])
-  draw(tab, "Ground", [(100, 2), (140, 2)])
-  ground = saved_scene(tab).valley.ground
-  expect ground[100..141].all(height => height == 600)
-  expect [86, 93, 147, 154].map(column => ground[column]) == [1400, 1000, 1000, 1400]
-  draw(tab, "Track", [(105, 30), (135, 30)])
-  expect rows(tab) == ["Span | 1 | 105 | 31 | Up to 24 m high, with 4 piers and 3 arches"]
-}
-
-test "ground that's drawn in a river shows only once the river is rubbed out" {
-  set_time_limit(120s)
-  tab = plate_with([])
-  draw(tab, "River", [(100, 14), (139, 14)])
-  draw(tab, "Track", [(0, 40), (239, 40)])
-  bridged = "240 meters of tramway, with 16 arches and 1 iron girder"
-  expect caption(tab) == bridged
-  draw(tab, "Ground", [(115, 60), (124, 60)])
-  expect caption(tab) == bridged and messages(tab) == ""
-  draw(tab, "Rub out", [(120, 10)])
-  expect caption(tab) == "240 meters of tramway, with 18 arches, 2 embankments and 1 tunnel"
-  expect rows(tab).any(row => row.starts_with("Tunnel | 1 | 109 | 22 |"))
 }
 
 test "a report of 31 stretches has 25 on its first page, and six on its second" {

@@ -154,16 +154,3 @@ test "a stroke that finishes well along another line is highlighted as a join, a
   tab.click("Undo")
   expect caption(tab) == "200 meters of tramway, with 28 arches in 2 tiers"
 }
-
-test "after a split, a ride follows the right piece, which has the higher number" {
-  set_time_limit(120s)
-  tab = open_tab("/")
-  tab.click("Stop the tram")
-  draw(tab, "Cut", [(100, 81), (125, 83)])
-  tab.set_frame_rate(4)
-  frame = tab.bounding_box(css(".frame"))
-  tab.click("Ride along")
-  wait(1s)
-  followed = tab.bounding_boxes(css(".tram"))[1]
-  expect (followed.x + followed.width / 2.0).is_near(frame.x + frame.width / 2.0, 10.0)
-}

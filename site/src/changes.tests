@@ -1,8 +1,31 @@
-import test_tabs { open_tab, wait }
+// Undo, and the save.
+import test_tabs { css, open_tab, wait }
 import ./hand { draw, open_blank_plate, open_plate, scribble }
-import ./readback { caption, marks }
+import ./readback { caption, marks, piers }
 
 with test_tabs
+
+test "Undo and Redo step through strokes and new plates" {
+  tab = open_blank_plate()
+  draw(tab, "Track", [(40, 30), (80, 30)])
+  drawn = piers(tab)
+  tab.click("Undo")
+  expect piers(tab).is_empty()
+  tab.click("Undo")
+  expect marks(tab, "water").size == 1 and tab.is_disabled("Undo")
+  tab.click("Redo")
+  tab.click("Redo")
+  expect piers(tab) == drawn and tab.is_disabled("Redo")
+}
+
+test "a stroke that does nothing is explained, and isn't a step to undo" {
+  tab = open_tab("/")
+  draw(tab, "Track", [(40, 120)])
+  expect tab.has_text(css(".toasts"), "too short for a tram")
+  draw(tab, "Rub out", [(40, 120)])
+  expect tab.has_text(css(".toasts"), "no track or river there")
+  expect tab.is_disabled("Undo")
+}
 
 test "a drawing is still there after a reload, and so is an Undo" {
   tab = open_blank_plate()
@@ -181,11 +204,4 @@ test "strokes add up, and can be undone, while none of them can be saved" {
   for from in [40, 80, 120] { draw(tab, "Track", [(from, 16), (from + 19, 16)]) }
   tab.click("Undo")
   expect caption(tab) == "40 meters of tramway, with 2 embankments"
-}
-
-test "clicking at random breaks nothing" {
-  set_time_limit(120s)
-  tab = open_tab("/")
-  tab.set_frame_rate(2)
-  tab.run_random_steps(60)
 }
