@@ -1,10 +1,10 @@
 // The picture, as a stack of sheets from the back to the front.
 import ./engraving/landscape { landscape }
 import ./engraving/pen { Layer, Point, centimeters, view_box }
+import ./engraving/sheets { sheets }
 import ./engraving/signboards { Signboard, board_size, signboards }
-import ./engraving/sky { backdrop, valley_mist }
+import ./engraving/sky { backdrop }
 import ./engraving/tram
-import ./engraving/works { Works }
 import ./preview
 import ./rules/grid { sky_height }
 import ./rules/line { Line }
@@ -15,29 +15,25 @@ import ./traffic
 // Going through `valley` keeps the ground from being engraved again while a track is drawn.
 live valley = preview.plan.valley
 live ground = landscape(@valley)
-live built = Works(preview.plan)
+live sky = backdrop()
+live stack = sheets(preview.plan, @sky, @ground)
 live boards = signboards(preview.plan)
 live car = tram.car()
-live mist = valley_mist() + preview.plan.lines.flat_map(line => tram.mist(line))
 
 // Each sheet is an <svg> of its own, so that the browser repaints only the ones that change.
 pub view Plate() {
   <div class="plate" class.still={not traffic.is_running}>
-    <Sheet><Layers layers={backdrop()}/></Sheet>
-    <Sheet>
-      <Layers layers={@built.mounds}/>
-      <Layers layers={@built.standing}/>
-    </Sheet>
-    <Sheet><Layers layers={@ground}/></Sheet>
-    <Sheet><Layers layers={@built.buried}/></Sheet>
-    <Sheet>
-      for i, line in preview.plan.lines key i { <Tram line={line}/> }
-    </Sheet>
-    <Sheet><Layers layers={@built.foreground}/></Sheet>
-    <div class="mist" class.thin={studio.is_brush_down}>
-      <Sheet><Layers layers={@mist}/></Sheet>
-    </div>
-    <Sheet><Layers layers={@built.above_mist}/></Sheet>
+    for place, sheet in @stack key place {
+      match sheet {
+        :still(layers) => <Sheet><Layers layers={layers}/></Sheet>
+        :trams => <Sheet>
+          for i, line in preview.plan.lines key i { <Tram line={line}/> }
+        </Sheet>
+        :mist(layers) => <div class="mist" class.thin={studio.is_brush_down}>
+          <Sheet><Layers layers={layers}/></Sheet>
+        </div>
+      }
+    }
     <Sheet><Signboards boards={@boards}/></Sheet>
     <Surface/>
   </div>

@@ -11,8 +11,7 @@ import ./masonry
 import ./mounds
 import ./pen { Layer, Pen }
 
-// From the back to the front. The ground is printed over `standing`, the trams run between `buried`
-// and `foreground`, and the mist drifts over all but the last.
+// sheets.stet puts the ground, the trams and the mist between these.
 pub data Works {
   mounds: List<Layer>,
   standing: List<Layer>,
