@@ -1,12 +1,11 @@
 // The picture, as a stack of sheets from the back to the front.
 import ./engraving/landscape { landscape }
-import ./engraving/pen { Layer, Point, centimeters, view_box }
+import ./engraving/pen { Layer, centimeters, coordinates, view_box }
 import ./engraving/sheets { sheets }
 import ./engraving/signboards { Signboard, board_size, signboards }
 import ./engraving/sky { backdrop }
 import ./engraving/tram
 import ./preview
-import ./rules/grid { sky_height }
 import ./rules/line { Line }
 import ./studio
 import ./surface { Surface }
@@ -84,8 +83,4 @@ view Square(size: F64) {
   side = centimeters(size)
 
   <rect x={-side / 2} y={-side / 2} width={side} height={side}/>
-}
-
-fn coordinates(point: Point) -> Text {
-  "{centimeters(point.0)} {sky_height - centimeters(point.1)}"
 }

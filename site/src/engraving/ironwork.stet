@@ -1,6 +1,7 @@
 // Girders, and the balloons that hold one up where nothing else can.
 import math { pi }
 import ../rules/bridge { Bay }
+import ../rules/grid { highest_stroke }
 import ../rules/track { Track }
 import ./deck { along, band, deck_depth, rail_at }
 import ./ink { Ink }
@@ -10,9 +11,6 @@ const longest_plate_girder = 12
 const longest_lattice = 36
 const truss_height = 5.0
 const highest_bow = 9.0
-
-// No brush lays rails above this. Ironwork is made to fit the plate only that far.
-const highest_rail = 128.0
 
 // A balloon at its full size. Its ropes go from the tether to its neck, which is under a globe.
 const longest_tether = 5.5
@@ -85,7 +83,9 @@ pub type Balloon { foot: Point, tether: F64, scale: F64 }
 // side too.
 pub fn Balloon.new(track: Track, post: Int) -> Balloon {
   (x, rail) = (F64(post), rail_at(track, F64(post)))
-  above = plate_height - min(rail, highest_rail) - overhang(:crimson)
+
+  // A save may have rails above any brush's, but ironwork is made to fit the plate only that far.
+  above = plate_height - min(rail, meters(highest_stroke)) - overhang(:crimson)
   beside = min(x, plate_width - x) - overhang(:crimson)
   height = rope_height + globe_lift + globe_radius
   scale = min(1.0, min((above - shortest_tether) / height, beside / globe_radius))

@@ -24,8 +24,9 @@ pub fn Pen.layers(self) -> List<Layer> {
 
 pub fn Pen.line(edit self, ink: Ink, points: [Point]) {
   edit path = @paths[Int(ink)]
-  for i, (x, y) in points {
-    path.add("{if i == 0 { "M" } else { "L" }}{centimeters(x)} {sky_height - centimeters(y)}")
+  for i, point in points {
+    path.add(if i == 0 { "M" } else { "L" })
+    path.add(coordinates(point))
   }
 }
 
@@ -41,6 +42,12 @@ pub fn Pen.box(edit self, ink: Ink, left: F64, bottom: F64, right: F64, top: F64
 pub fn Pen.oval(edit self, ink: Ink, center: Point, across: F64, up: F64) {
   @shape(ink, curve(40, t => around(center, across, up, t * tau)))
 }
+
+// A point as SVG writes it.
+pub fn coordinates(point: Point) -> Text { "{centimeters(point.0)} {from_top(point.1)}" }
+
+// A height as SVG measures it.
+pub fn from_top(y: F64) -> Int { sky_height - centimeters(y) }
 
 pub fn meters(length: Int) -> F64 { F64(length) / F64(meter) }
 

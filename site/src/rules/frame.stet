@@ -1,12 +1,10 @@
 // The part of the plate that shows, and what a pointer draws as it moves in and out of that.
-import ./grid { Height, Spot, columns, meter, sky_height }
+import ./grid { Height, Spot, columns, highest_stroke, meter }
 import ./scene { Brush }
 import ./stroke { Stroke }
 
-// A brush that draws keeps this far from the top and the bottom, so that a tram stays in the
-// picture.
-const top_margin = 7 * meter
-const bottom_margin = 2 * meter
+// A brush draws no lower than this, so that a tram stays in the picture.
+const lowest_stroke = 2 * meter
 
 // Where the pointer is, in centimeters from the plate's bottom left. It may be far off the plate.
 pub data Position { x: Int, y: Int }
@@ -15,9 +13,7 @@ pub data Position { x: Int, y: Int }
 pub data Frame { left: Int, right: Int, bottom: Height, top: Height }
   where 0 <= left <= right < columns * meter and bottom <= top
 
-pub fn drawable_height(height: Int) -> Height {
-  height.clamp(bottom_margin, sky_height - top_margin)
-}
+pub fn drawable_height(height: Int) -> Height { height.clamp(lowest_stroke, highest_stroke) }
 
 // The least and the greatest height that a brush is used at.
 fn Frame.reach(self, brush: Brush) -> (Height, Height) {

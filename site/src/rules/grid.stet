@@ -5,6 +5,9 @@ pub const columns = 240
 pub const meter = 100
 pub const sky_height = 135 * meter
 
+// A brush draws no higher than this, so that a tram and its ironwork stay in the picture.
+pub const highest_stroke = 128 * meter
+
 pub type Column = Int where 0 <= it < columns
 pub type Height = Int where 0 <= it <= sky_height
 
