@@ -3,7 +3,7 @@ import ./engraving/landscape { landscape }
 import ./engraving/pen { Layer, centimeters, coordinates, view_box }
 import ./engraving/sheets { sheets }
 import ./engraving/signboards { Signboard, board_size, signboards }
-import ./engraving/sky { backdrop }
+import ./engraving/sky { Sky }
 import ./engraving/tram
 import ./preview
 import ./rules/line { Line }
@@ -14,7 +14,7 @@ import ./traffic
 // Going through `valley` keeps the ground from being engraved again while a track is drawn.
 live valley = preview.plan.valley
 live ground = landscape(@valley)
-live sky = backdrop()
+live sky = Sky()
 live stack = sheets(preview.plan, @sky, @ground)
 live boards = signboards(preview.plan)
 live car = tram.car()

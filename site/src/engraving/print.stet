@@ -6,12 +6,12 @@ import ../rules/scene { Plan }
 import ./landscape { landscape }
 import ./pen { Layer }
 import ./sheets { sheets }
-import ./sky { backdrop }
+import ./sky { Sky }
 import ./tram
 
 // `seconds` places the trams.
 pub fn print(plan: Plan, seconds: F64) -> Text {
-  picture = sheets(plan, backdrop(), landscape(plan.valley)).flat_map(sheet => match sheet {
+  picture = sheets(plan, Sky(), landscape(plan.valley)).flat_map(sheet => match sheet {
     :still(layers) | :mist(layers) => paths(layers)
     :trams => plan.lines.map(line => placed_car(line, seconds))
   })

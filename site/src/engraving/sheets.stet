@@ -1,7 +1,7 @@
 // The order of the picture's layers, for the page and the print alike.
 import ../rules/scene { Plan }
 import ./pen { Layer }
-import ./sky { valley_mist }
+import ./sky { Sky }
 import ./tram
 import ./works { Works }
 
@@ -10,16 +10,16 @@ pub type Sheet = still(List<Layer>) | trams | mist(List<Layer>)
 
 // From the back to the front. The caller engraves the sky and the ground, so that the page can keep
 // them from one plan to the next.
-pub fn sheets(plan: Plan, sky: [Layer], ground: [Layer]) -> List<Sheet> {
+pub fn sheets(plan: Plan, sky: Sky, ground: [Layer]) -> List<Sheet> {
   Works { mounds, standing, buried, foreground, above_mist } = Works(plan)
   [
-    :still(sky),
+    :still(sky.backdrop),
     :still(mounds + standing),
     :still(ground),
     :still(buried),
     :trams,
     :still(foreground),
-    :mist(valley_mist() + plan.lines.flat_map(line => tram.mist(line))),
+    :mist(sky.valley_mist + plan.lines.flat_map(line => tram.mist(line))),
     :still(above_mist),
   ]
 }

@@ -7,7 +7,12 @@ import ./relief { hills }
 
 const sun: Point = (62.0, 113.0)
 
-pub fn backdrop() -> List<Layer> {
+// No drawing changes this.
+pub data Sky { backdrop: List<Layer>, valley_mist: List<Layer> }
+
+pub fn Sky.new() -> Sky { Sky { backdrop: backdrop(), valley_mist: valley_mist() } }
+
+fn backdrop() -> List<Layer> {
   ruled_sky()
     + cloud((186.0, 116.0), 30.0, 10.0, 3)
     + cloud((84.0, 105.0), 20.0, 6.0, 8)
@@ -19,7 +24,7 @@ pub fn backdrop() -> List<Layer> {
 }
 
 // These drift in front of the hills.
-pub fn valley_mist() -> List<Layer> {
+fn valley_mist() -> List<Layer> {
   cloud((26.0, 21.0), 30.0, 9.0, 21) + cloud((212.0, 29.0), 34.0, 10.0, 34)
 }
 
