@@ -173,7 +173,8 @@ h2 {
   text-transform: uppercase;
 }
 
-/* Here the table's rows are cards. Each has its figures on one line, and its notes on one or two. */
+/* The data table turns its rows into cards at 48rem, and this width has to match that one.
+   Each card has its figures on one line, and its notes on one or two. */
 @media (max-width: 48rem) {
   .report tbody tr:has(.numeric) {
     display: flex;

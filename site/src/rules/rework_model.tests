@@ -1,4 +1,4 @@
-// Tries Alter and Cut on crowded plates, against a model that's written from the ticket's words.
+// Tries Alter and Cut on crowded plates, against a model that's written from README.md's rules.
 import random
 import ./grid { Spot, nearest_column }
 import ./presets { Preset }

@@ -11,9 +11,9 @@ const footing = 3
 
 pub type Kind = tunnel | embankment | span
 
-// `network` is every track in the valley, in the order of drawing, and `place` is where `track`
-// comes in that order. Of two at one height, the earlier is the lower, so a track is never in its
-// own way.
+// `network` is every track in the valley, in the order of their lines' numbers, and `place` is
+// where `track` comes in that order. Of two at one height, the one with the smaller number is the
+// lower, so a track is never in its own way.
 pub data Site { valley: Valley, track: Track, network: List<Track>, place: Size }
 
 pub fn Site.ground(self, column: Column) -> Height { @valley.ground[column] }
