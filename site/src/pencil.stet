@@ -1,8 +1,8 @@
 // What's drawn over the picture to guide the hand. None of it is in the print.
-import ./engraving/pen { Point, coordinates, meters }
+import ./engraving/pen { svg_point }
 import ./nib
 import ./preview
-import ./rules/grid { Spot }
+import ./rules/grid { Spot, meter }
 import ./rules/track { Track }
 import ./studio
 
@@ -13,7 +13,7 @@ pub view Guides() {
       <polyline class="pencil" points={points(piece)}/>
     }
   }
-  <circle class="nib" r="130" transform="translate({coordinates(middle_of(nib.spot))})"/>
+  <circle class="nib" r="130" transform="translate({middle_of(nib.spot)})"/>
 }
 
 view Highlight(track: Track) {
@@ -25,7 +25,7 @@ view Highlight(track: Track) {
   <polyline class="highlight" points={points(spots)}/>
 }
 
-fn points(spots: [Spot]) -> Text { spots.map(spot => coordinates(middle_of(spot))).join(" ") }
+fn points(spots: [Spot]) -> Text { spots.map(middle_of).join(" ") }
 
 // A spot is drawn in the middle of its column.
-fn middle_of(spot: Spot) -> Point { (F64(spot.column) + 0.5, meters(spot.height)) }
+fn middle_of(spot: Spot) -> Text { svg_point(spot.column * meter + meter / 2, spot.height) }

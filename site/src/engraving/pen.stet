@@ -43,11 +43,12 @@ pub fn Pen.oval(edit self, ink: Ink, center: Point, across: F64, up: F64) {
   @shape(ink, curve(40, t => around(center, across, up, t * tau)))
 }
 
-// A point as SVG writes it.
-pub fn coordinates(point: Point) -> Text { "{centimeters(point.0)} {from_top(point.1)}" }
+pub fn coordinates(point: Point) -> Text { svg_point(centimeters(point.0), centimeters(point.1)) }
 
-// A height as SVG measures it.
-pub fn from_top(y: F64) -> Int { sky_height - centimeters(y) }
+// These two take centimeters from the plate's bottom left.
+pub fn svg_point(along: Int, up: Int) -> Text { "{along} {svg_y(up)}" }
+
+pub fn svg_y(up: Int) -> Int { sky_height - up }
 
 pub fn meters(length: Int) -> F64 { F64(length) / F64(meter) }
 

@@ -8,7 +8,7 @@ import ../rules/track { Track }
 import ./clouds { cloud }
 import ./deck { rail_at }
 import ./noise { whole }
-import ./pen { Layer, Pen, centimeters, curve, from_top, mix }
+import ./pen { Layer, Pen, centimeters, curve, mix, svg_y }
 
 const half_length = tram_length / 2.0
 const axle = 2.2
@@ -56,7 +56,7 @@ pub fn placement(track: Track, seconds: F64) -> Placement {
   (back, front) = (rail_at(track, x - axle), rail_at(track, x + axle))
   Placement {
     x: centimeters(x),
-    y: from_top((back + front) / 2.0),
+    y: svg_y(centimeters((back + front) / 2.0)),
     degrees: (back - front).atan2(2.0 * axle).to_degrees(),
   }
 }
@@ -78,7 +78,7 @@ pub fn steam(line: Line, seconds: F64) -> List<Puff> {
     if line.is_underground(whole(x)) { continue }
     puffs.push(Puff {
       x: centimeters(x + chimney_top * tram_at.degrees.to_radians().sin()),
-      y: from_top(rail_at(line.track, x) + chimney_top + 3.6 * age.sqrt()),
+      y: svg_y(centimeters(rail_at(line.track, x) + chimney_top + 3.6 * age.sqrt())),
       radius: centimeters(0.3 + 1.3 * age),
       opacity: 1.0 - age * age,
     })
